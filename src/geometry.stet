@@ -1,0 +1,133 @@
+// Points and triangles with whole-number corners, and the two exact tests that every geometric
+// decision comes down to: the side of a plane that a point is on, and the way that a path turns.
+import big { Integer }
+import ./wide
+
+pub data Point { x: Int, y: Int, z: Int }
+
+// A triangle's front is the side from which its corners run counterclockwise.
+pub data Triangle { a: Point, b: Point, c: Point }
+
+pub type Axis = x | y | z
+pub type Sign = Int where -1 <= it <= 1
+
+pub fn point(x: Int, y: Int, z: Int) -> Point { Point { x, y, z } }
+
+pub fn Point.along(self, axis: Axis) -> Int {
+  match axis {
+    :x => @x
+    :y => @y
+    :z => @z
+  }
+}
+
+pub fn Point.widened(self) -> wide.Vector { wide.vector(@x, @y, @z) }
+
+pub fn Triangle.corners(self) -> [Point; 3] { [@a, @b, @c] }
+
+// Returns the same triangle, facing the other way.
+pub fn Triangle.flipped(self) -> Triangle { Triangle { a: @a, b: @c, c: @b } }
+
+// Points to the front, and is twice as long as the triangle's area.
+pub fn Triangle.normal(self) -> wide.Vector {
+  claim result.x.value() == normal_x(@a, @b, @c)
+  claim result.y.value() == normal_y(@a, @b, @c)
+  claim result.z.value() == normal_z(@a, @b, @c)
+
+  start = @a.widened()
+  @b.widened().minus(start).cross(@c.widened().minus(start))
+}
+
+// The cross product (b - a) × (c - a), in numbers that have no limit.
+pub spec fn normal_x(a: Point, b: Point, c: Point) -> Int {
+  (b.y - a.y) * (c.z - a.z) - (b.z - a.z) * (c.y - a.y)
+}
+
+pub spec fn normal_y(a: Point, b: Point, c: Point) -> Int {
+  (b.z - a.z) * (c.x - a.x) - (b.x - a.x) * (c.z - a.z)
+}
+
+pub spec fn normal_z(a: Point, b: Point, c: Point) -> Int {
+  (b.x - a.x) * (c.y - a.y) - (b.y - a.y) * (c.x - a.x)
+}
+
+// Six times the signed volume of a tetrahedron, which is positive if d is in front of a, b, c.
+pub spec fn determinant(a: Point, b: Point, c: Point, d: Point) -> Int {
+  normal_x(a, b, c) * (d.x - a.x)
+    + normal_y(a, b, c) * (d.y - a.y)
+    + normal_z(a, b, c) * (d.z - a.z)
+}
+
+pub spec fn sign_of(n: Int) -> Int {
+  if n > 0 { 1 } else if n < 0 { -1 } else { 0 }
+}
+
+fn wide_sign(n: Integer) -> Sign {
+  claim result == sign_of(n.value())
+
+  n.sign()
+}
+
+// Up to this size a determinant fits in an i128. Larger points take a slower path.
+const max_small = 1 << 40
+
+fn Point.is_small(self) -> Bool {
+  -max_small <= @x <= max_small and -max_small <= @y <= max_small and -max_small <= @z <= max_small
+}
+
+// Returns 1 if d is in front of the plane through a, b and c, -1 if it's behind, and 0 if it's on
+// it.
+pub fn side(a: Point, b: Point, c: Point, d: Point) -> Sign {
+  claim result == sign_of(determinant(a, b, c, d))
+
+  if not (a.is_small() and b.is_small() and c.is_small() and d.is_small()) {
+    return wide_sign(wide_determinant(a, b, c, d))
+  }
+
+  x = small_normal(a, b, c, :x) * (d.x - a.x)
+  y = small_normal(a, b, c, :y) * (d.y - a.y)
+  z = small_normal(a, b, c, :z) * (d.z - a.z)
+  Int((x + y + z).sign())
+}
+
+pub fn wide_determinant(a: Point, b: Point, c: Point, d: Point) -> Integer {
+  claim result.value() == determinant(a, b, c, d)
+
+  Triangle { a, b, c }.normal().dot(d.widened().minus(a.widened()))
+}
+
+// Looks at a, b and c from the positive end of an axis. Returns 1 if they run counterclockwise, -1
+// if they run clockwise, and 0 if they appear in line.
+pub fn turn(a: Point, b: Point, c: Point, axis: Axis) -> Sign {
+  claim if axis == :x { result == sign_of(normal_x(a, b, c)) }
+  claim if axis == :y { result == sign_of(normal_y(a, b, c)) }
+  claim if axis == :z { result == sign_of(normal_z(a, b, c)) }
+
+  if a.is_small() and b.is_small() and c.is_small() {
+    return Int(small_normal(a, b, c, axis).sign())
+  }
+
+  normal = Triangle { a, b, c }.normal()
+  match axis {
+    :x => wide_sign(normal.x)
+    :y => wide_sign(normal.y)
+    :z => wide_sign(normal.z)
+  }
+}
+
+inline fn small_normal(a: Point, b: Point, c: Point, axis: Axis) -> i128 {
+  match axis {
+    :x => i128(b.y - a.y) * (c.z - a.z) - i128(b.z - a.z) * (c.y - a.y)
+    :y => i128(b.z - a.z) * (c.x - a.x) - i128(b.x - a.x) * (c.z - a.z)
+    :z => i128(b.x - a.x) * (c.y - a.y) - i128(b.y - a.y) * (c.x - a.x)
+  }
+}
+
+pub fn Triangle.side_of(self, p: Point) -> Sign { side(@a, @b, @c, p) }
+
+pub fn Triangle.has_area(self) -> Bool {
+  claim result
+    == (normal_x(@a, @b, @c) != 0 or normal_y(@a, @b, @c) != 0 or normal_z(@a, @b, @c) != 0)
+
+  turn(@a, @b, @c, :x) != 0 or turn(@a, @b, @c, :y) != 0 or turn(@a, @b, @c, :z) != 0
+}
