@@ -25,6 +25,18 @@ pub fn Point.widened(self) -> wide.Vector { wide.vector(@x, @y, @z) }
 
 pub fn Triangle.corners(self) -> [Point; 3] { [@a, @b, @c] }
 
+pub fn Triangle.has_corner(self, p: Point) -> Bool { @a == p or @b == p or @c == p }
+
+// Given one of the corners, returns the other two.
+pub fn Triangle.edge_opposite(self, corner: Point) -> (Point, Point) {
+  if corner == @a { (@b, @c) } else if corner == @b { (@c, @a) } else { (@a, @b) }
+}
+
+// Given two of the corners, returns the other.
+pub fn Triangle.third(self, p: Point, q: Point) -> Point {
+  if @a != p and @a != q { @a } else if @b != p and @b != q { @b } else { @c }
+}
+
 // Returns the same triangle, facing the other way.
 pub fn Triangle.flipped(self) -> Triangle { Triangle { a: @a, b: @c, c: @b } }
 
