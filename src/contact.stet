@@ -1,5 +1,9 @@
 // Decides exactly whether two triangles intersect. Segments and triangles include their borders.
-import ./geometry { Axis, Point, Sign, Triangle, side, turn }
+import ./geometry {
+  Axis, Point, Sign, Triangle, determinant, normal_x, normal_y, normal_z, side, turn,
+}
+
+part proofs/contact
 
 // Returns true if the triangles have a point in common, other than the corners or the edge that
 // they share.
@@ -16,6 +20,32 @@ pub fn intersect(first: Triangle, second: Triangle) -> Bool {
     (true, false, true) => is_folded(first.c, first.a, first.b, second.third(first.c, first.a))
     (true, true, true) => true
   }
+}
+
+// Neighbors that merely share an edge never intersect. They're those for which some plane through
+// the edge, here the one through p, q and `wall`, has one triangle on each side.
+pub proof fn neighbors_do_not_intersect(
+  first: Triangle,
+  second: Triangle,
+  p: Point,
+  q: Point,
+  tip: Point,
+  other_tip: Point,
+  wall: Point,
+) {
+  require first.has_area() and second.has_area()
+  require first.has_corner(p) and first.has_corner(q) and first.has_corner(tip)
+  require second.has_corner(p) and second.has_corner(q) and second.has_corner(other_tip)
+  require determinant(p, q, tip, wall) > 0 and determinant(p, q, other_tip, wall) < 0
+
+  claim not intersect(first, second)
+
+  prove p != q and tip != p and tip != q and other_tip != p and other_tip != q and tip != other_tip
+
+  parted_is_not_folded(p, q, tip, other_tip, wall)
+  prove determinant(q, p, tip, wall) == -determinant(p, q, tip, wall)
+  prove determinant(q, p, other_tip, wall) == -determinant(p, q, other_tip, wall)
+  parted_is_not_folded(q, p, tip, other_tip, wall)
 }
 
 // If triangles that share no corner meet at all, then an edge of one of them meets the other.
@@ -43,8 +73,17 @@ fn meet_beyond_corner(corner: Point, first: Triangle, second: Triangle) -> Bool 
   segment_meets(p, q, second) or segment_meets(r, s, first)
 }
 
+spec fn are_alike(m: Int, n: Int) -> Bool { (m > 0 and n > 0) or (m < 0 and n < 0) }
+
 // Two triangles on the edge from p to q overlap only if one is folded flat onto the other.
 fn is_folded(p: Point, q: Point, tip: Point, other_tip: Point) -> Bool {
+  claim if result { determinant(p, q, tip, other_tip) == 0 }
+  claim if result {
+    are_alike(normal_x(p, q, tip), normal_x(p, q, other_tip))
+      or are_alike(normal_y(p, q, tip), normal_y(p, q, other_tip))
+      or are_alike(normal_z(p, q, tip), normal_z(p, q, other_tip))
+  }
+
   side(p, q, tip, other_tip) == 0
     and Axis.all.any(axis => turn(p, q, tip, axis) * turn(p, q, other_tip, axis) > 0)
 }
