@@ -1,0 +1,146 @@
+// A bounding volume hierarchy, which finds the boxes that touch a given box without trying them
+// all.
+import ./geometry { Axis, Point, Triangle, point }
+
+// A box whose sides are parallel to the axes. It includes its border.
+pub data Bounds { low: Point, high: Point }
+
+pub fn Bounds.at(p: Point) -> Bounds { Bounds { low: p, high: p } }
+
+pub fn Bounds.of(triangle: Triangle) -> Bounds {
+  Bounds.at(triangle.a).joined(Bounds.at(triangle.b)).joined(Bounds.at(triangle.c))
+}
+
+pub fn Bounds.joined(self, other: Bounds) -> Bounds {
+  Bounds {
+    low: point(min(@low.x, other.low.x), min(@low.y, other.low.y), min(@low.z, other.low.z)),
+    high: point(max(@high.x, other.high.x), max(@high.y, other.high.y), max(@high.z, other.high.z)),
+  }
+}
+
+pub fn Bounds.touches(self, other: Bounds) -> Bool {
+  @low.x <= other.high.x
+    and other.low.x <= @high.x
+    and @low.y <= other.high.y
+    and other.low.y <= @high.y
+    and @low.z <= other.high.z
+    and other.low.z <= @high.z
+}
+
+spec fn Bounds.covers(self, other: Bounds) -> Bool {
+  @low.x <= other.low.x
+    and other.high.x <= @high.x
+    and @low.y <= other.low.y
+    and other.high.y <= @high.y
+    and @low.z <= other.low.z
+    and other.high.z <= @high.z
+}
+
+fn Bounds.extent(self, axis: Axis) -> i128 { i128(@high.along(axis)) - @low.along(axis) }
+
+// This only guides how the tree is split, so it needn't be exact.
+fn Bounds.middle(self) -> Point {
+  point(@low.x / 2 + @high.x / 2, @low.y / 2 + @high.y / 2, @low.z / 2 + @high.z / 2)
+}
+
+pub data Entry { id: Int, bounds: Bounds }
+
+pub type Tree = leaf(List<Entry>) | branch(Bounds, Tree, Tree)
+
+const max_leaf_size = 4
+
+pub spec fn Tree.holds(self, entry: Entry) -> Bool {
+  match self {
+    :leaf(entries) => entries.has(entry)
+    :branch(_, left, right) => left.holds(entry) or right.holds(entry)
+  }
+}
+
+// Each branch's box covers all that's below it.
+pub spec fn Tree.is_sound(self) -> Bool {
+  :branch(bounds, left, right) = self else return true
+  left.is_sound() and right.is_sound() and every entry: Entry {
+    if @holds(entry) { bounds.covers(entry.bounds) }
+  }
+}
+
+// Each level halves the spread of the entries along one axis, so there are fewer than 200 levels.
+pub fn Tree.new(take entries: List<Entry>) -> Tree {
+  claim result.is_sound()
+  claim every entry: Entry { result.holds(entry) == (old entries).has(entry) }
+
+  if entries.size <= max_leaf_size { return :leaf(entries) }
+  (axis, cut) = choose_cut(entries) else return :leaf(entries)
+  bounds = enclosing(entries)
+  (lower, upper) = divide(entries, axis, cut)
+  :branch(bounds, Tree.new(lower), Tree.new(upper))
+}
+
+fn divide(take entries: List<Entry>, axis: Axis, cut: Int) -> (List<Entry>, List<Entry>) {
+  claim every entry: Entry {
+    (result.0.has(entry) or result.1.has(entry)) == (old entries).has(entry)
+  }
+
+  lower = entries.filter(entry => entry.bounds.middle().along(axis) <= cut)
+  upper = entries.filter(entry => entry.bounds.middle().along(axis) > cut)
+  (lower, upper)
+}
+
+fn enclosing(entries: [Entry]) -> Bounds {
+  require entries.size > 0
+
+  claim every entry in entries { result.covers(entry.bounds) }
+
+  var bounds = entries[0].bounds
+  for entry in entries { bounds = bounds.joined(entry.bounds) }
+  bounds
+}
+
+// Cuts halfway along the axis where the entries' middles are most spread out, which leaves some on
+// each side. Returns none if they all have the same middle.
+fn choose_cut(entries: [Entry]) -> (Axis, Int)? {
+  require entries.size > 0
+
+  var middles = Bounds.at(entries[0].bounds.middle())
+  for entry in entries { middles = middles.joined(Bounds.at(entry.bounds.middle())) }
+  if middles.low == middles.high { return none }
+
+  (x, y, z) = (middles.extent(:x), middles.extent(:y), middles.extent(:z))
+  axis: Axis = if x >= y and x >= z { :x } else if y >= z { :y } else { :z }
+  (axis, middles.low.along(axis) + Int(middles.extent(axis) / 2))
+}
+
+// Returns the ids of the entries that touch `target`, in no particular order.
+pub fn Tree.touching(self, target: Bounds) -> List<Int> {
+  claim if @is_sound() {
+    every entry: Entry {
+      if @holds(entry) and entry.bounds.touches(target) { result.has(entry.id) }
+    }
+  }
+
+  var ids = List<Int>()
+  @collect(target, edit ids)
+  ids
+}
+
+fn Tree.collect(self, target: Bounds, edit ids: List<Int>) {
+  claim every id: Int {
+    if (old ids).has(id) { ids.has(id) }
+  }
+
+  claim if @is_sound() {
+    every entry: Entry {
+      if @holds(entry) and entry.bounds.touches(target) { ids.has(entry.id) }
+    }
+  }
+
+  match self {
+    :leaf(entries) => for entry in entries {
+      if entry.bounds.touches(target) { ids.push(entry.id) }
+    }
+    :branch(bounds, left, right) => if bounds.touches(target) {
+      left.collect(target, edit ids)
+      right.collect(target, edit ids)
+    }
+  }
+}
