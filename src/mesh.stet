@@ -1,0 +1,60 @@
+// A model whose identical points have been joined, so that triangles can be neighbors.
+import ./geometry { Point, Triangle }
+
+// A triangle, with each corner as a position in the mesh's points.
+pub data Face { a: Int, b: Int, c: Int }
+
+pub fn Face.corners(self) -> [Int; 3] { [@a, @b, @c] }
+pub fn Face.has(self, corner: Int) -> Bool { @a == corner or @b == corner or @c == corner }
+
+pub spec fn Face.stands_for(self, triangle: Triangle, points: [Point]) -> Bool {
+  is_at(points, @a, triangle.a) and is_at(points, @b, triangle.b) and is_at(points, @c, triangle.c)
+}
+
+pub spec fn is_at(points: [Point], id: Int, p: Point) -> Bool {
+  0 <= id < points.size and points[id] == p
+}
+
+pub data Mesh { points: List<Point>, faces: List<Face> }
+
+// Points are numbered in the order that they first appear.
+pub fn weld(triangles: [Triangle]) -> Mesh {
+  // Each face has its triangle's corners, and no point is listed twice.
+  claim result.faces.size == triangles.size
+  claim every i in 0..triangles.size { result.faces[i].stands_for(triangles[i], result.points) }
+  claim every i in 0..result.points.size {
+    every j in 0..i { result.points[i] != result.points[j] }
+  }
+
+  var ids = Map<Point, Int>(), points = List<Point>(), faces = List<Face>()
+  for done, triangle in triangles {
+    invariant faces.size == done and numbers(ids, points)
+    invariant every i in 0..done { faces[i].stands_for(triangles[i], points) }
+
+    a = number(triangle.a, edit ids, edit points)
+    b = number(triangle.b, edit ids, edit points)
+    c = number(triangle.c, edit ids, edit points)
+    faces.push(Face { a, b, c })
+  }
+
+  Mesh { points, faces }
+}
+
+spec fn numbers(ids: Map<Point, Int>, points: [Point]) -> Bool {
+  (every p, id in ids { is_at(points, id, p) })
+    and every id in 0..points.size { ids.get(points[id]) == some(id) }
+}
+
+fn number(p: Point, edit ids: Map<Point, Int>, edit points: List<Point>) -> Int {
+  proved require numbers(ids, points)
+
+  claim numbers(ids, points) and is_at(points, result, p)
+  claim points.size >= old points.size
+    and every id in 0..old points.size { points[id] == (old points)[id] }
+
+  if ids.get(p) is some(id) { return id }
+  id = points.size
+  ids[p] = id
+  points.push(p)
+  id
+}
