@@ -6,6 +6,7 @@ pub data Face { a: Int, b: Int, c: Int }
 
 pub fn Face.corners(self) -> [Int; 3] { [@a, @b, @c] }
 pub fn Face.has(self, corner: Int) -> Bool { @a == corner or @b == corner or @c == corner }
+pub fn Face.is_collapsed(self) -> Bool { @a == @b or @b == @c or @c == @a }
 
 pub spec fn Face.stands_for(self, triangle: Triangle, points: [Point]) -> Bool {
   is_at(points, @a, triangle.a) and is_at(points, @b, triangle.b) and is_at(points, @c, triangle.c)

@@ -1,0 +1,7 @@
+// The reasons why a model doesn't bound a solid. Triangles are given by position, counting from 0.
+import ./geometry { Point }
+
+// A fault that involves several triangles belongs to the first, and lists the others.
+pub data Fault { triangle: Int, problem: Problem }
+
+pub type Problem = open_edge(Point, Point) | pinched_edge(Point, Point, others: List<Int>)
