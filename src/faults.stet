@@ -4,4 +4,7 @@ import ./geometry { Point }
 // A fault that involves several triangles belongs to the first, and lists the others.
 pub data Fault { triangle: Int, problem: Problem }
 
-pub type Problem = open_edge(Point, Point) | pinched_edge(Point, Point, others: List<Int>)
+pub type Problem =
+  | open_edge(Point, Point)
+  | pinched_edge(Point, Point, others: List<Int>)
+  | pinched_corner(Point, others: List<Int>)  // It lists the first triangle of each other fan.
