@@ -9,6 +9,22 @@ pub fn vector(x: Int, y: Int, z: Int) -> Vector {
   Vector { x: Integer.from_int(x), y: Integer.from_int(y), z: Integer.from_int(z) }
 }
 
+pub fn Vector.plus(self, other: Vector) -> Vector {
+  claim result.x.value() == @x.value() + other.x.value()
+  claim result.y.value() == @y.value() + other.y.value()
+  claim result.z.value() == @z.value() + other.z.value()
+
+  Vector { x: @x.add(other.x), y: @y.add(other.y), z: @z.add(other.z) }
+}
+
+pub fn Vector.scaled(self, factor: Integer) -> Vector {
+  claim result.x.value() == @x.value() * factor.value()
+  claim result.y.value() == @y.value() * factor.value()
+  claim result.z.value() == @z.value() * factor.value()
+
+  Vector { x: @x.mul(factor), y: @y.mul(factor), z: @z.mul(factor) }
+}
+
 pub fn Vector.minus(self, other: Vector) -> Vector {
   claim result.x.value() == @x.value() - other.x.value()
   claim result.y.value() == @y.value() - other.y.value()
