@@ -5,7 +5,9 @@ import ./geometry { Point }
 pub data Fault { triangle: Int, problem: Problem }
 
 pub type Problem =
+  | no_area
   | open_edge(Point, Point)
   | pinched_edge(Point, Point, others: List<Int>)
   | pinched_corner(Point, others: List<Int>)  // It lists the first triangle of each other fan.
   | one_sided  // The triangle is the first of a shell like a Möbius strip or a Klein bottle.
+  | intersects(others: List<Int>)

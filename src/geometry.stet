@@ -40,6 +40,10 @@ pub fn Triangle.third(self, p: Point, q: Point) -> Point {
 // Returns the same triangle, facing the other way.
 pub fn Triangle.flipped(self) -> Triangle { Triangle { a: @a, b: @c, c: @b } }
 
+pub fn Triangle.flipped_if(self, should_flip: Bool) -> Triangle {
+  if should_flip { @flipped() } else { self }
+}
+
 // Points to the front, and is twice as long as the triangle's area.
 pub fn Triangle.normal(self) -> wide.Vector {
   claim result.x.value() == normal_x(@a, @b, @c)
