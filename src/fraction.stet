@@ -1,0 +1,32 @@
+// Exact fractions of any size, as they're shown to the user.
+import big { Integer }
+
+// It's in lowest terms, and its denominator is positive.
+pub type Fraction { numerator: Integer, denominator: Integer }
+
+pub fn Fraction.new(numerator: Integer, denominator: Integer) -> Fraction {
+  require denominator.sign() > 0
+
+  common = numerator.magnitude.gcd(denominator.magnitude).to_integer()
+  Fraction { numerator: divide(numerator, common), denominator: divide(denominator, common) }
+}
+
+fn divide(n: Integer, by: Integer) -> Integer {
+  n.div_rounded(by, :half_even) else panic("a denominator and its factors aren't zero")
+}
+
+pub fn Fraction.is_whole(self) -> Bool { @denominator == Integer.from_int(1) }
+
+pub fn Fraction.exact_text(self) -> Text {
+  if @is_whole() { @numerator.decimal() } else { "{@numerator.decimal()}/{@denominator.decimal()}" }
+}
+
+const places = 6
+
+// Rounds to six decimal places, and drops the zeros at the end.
+pub fn Fraction.rounded_text(self) -> Text {
+  units = divide(@numerator.mul_int(Int(10).pow(places)), @denominator)
+  digits = units.abs().decimal().pad_start(places + 1, '0')
+  sign = if units.negative { "-" } else { "" }
+  "{sign}{digits[..digits.size - places]}.{digits[digits.size - places..]}".without_trailing_zeros()
+}

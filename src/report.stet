@@ -1,0 +1,75 @@
+// Puts a verdict into words. The user counts triangles and shells from 1.
+import big { Integer }
+import ./audit { Shell, Solid, Verdict }
+import ./faults { Problem }
+import ./fraction { Fraction }
+import ./geometry { Point }
+import ./mass { Mass }
+
+pub fn write<E>(verdict: Verdict, add: fn([u8]) fails E) {
+  match verdict {
+    :empty => add("not a solid: there are no triangles\n")
+    :faulty(faults) => {
+      add("not a solid: {faults.size.with_noun("fault", "faults")}\n")
+      for fault in faults {
+        add("triangle {fault.triangle + 1}: {describe(fault.problem)}\n")
+      }
+    }
+    :solid(solid) => write_solid(solid, add)
+  }
+}
+
+fn describe(problem: Problem) -> Text {
+  match problem {
+    :no_area => "has no area"
+    :open_edge(p, q) => "open edge from {point_text(p)} to {point_text(q)}"
+    :pinched_edge(p, q, others) =>
+      "pinched edge from {point_text(p)} to {point_text(q)}, shared with {triangle_list(others)}"
+    :pinched_corner(p, others) =>
+      "pinched corner at {point_text(p)}, shared with {triangle_list(others)}"
+    :one_sided => "its shell has only one side"
+    :intersects(others) => "intersects {triangle_list(others)}"
+  }
+}
+
+fn point_text(p: Point) -> Text { "({p.x}, {p.y}, {p.z})" }
+
+fn triangle_list(indexes: [Int]) -> Text {
+  noun = if indexes.size == 1 { "triangle" } else { "triangles" }
+  "{noun} {indexes.map(index => "{index + 1}").join(", ")}"
+}
+
+fn write_solid<E>(solid: Solid, add: fn([u8]) fails E) {
+  triangles = solid.triangles.size.with_noun("triangle", "triangles")
+  add("solid: {triangles} in {solid.shells.size.with_noun("shell", "shells")}\n")
+  for index, shell in solid.shells { add("shell {index + 1}: {describe_shell(shell)}\n") }
+  add("triangles that faced the wrong way: {solid.flipped_count.with_commas()}\n")
+  for line in measurements(solid.mass) { add("{line}\n") }
+}
+
+fn describe_shell(shell: Shell) -> Text {
+  kind = if shell.place.is_cavity { "cavity" } else { "body" }
+  inside = if shell.place.parent is some(parent) { " in shell {parent + 1}" } else { "" }
+  triangles = shell.triangle_count.with_noun("triangle", "triangles")
+  enclosed = volume(shell.six_volume).exact_text()
+  "{kind}{inside}, {triangles} starting at triangle {shell.first_triangle + 1}, encloses {enclosed}"
+}
+
+fn volume(six_volume: Integer) -> Fraction { Fraction(six_volume, Integer.from_int(6)) }
+
+// Returns the lines that give a solid's volume and center of mass.
+pub fn measurements(mass: Mass) -> List<Text> {
+  total = volume(mass.six_volume)
+  about_total = if total.is_whole() { "" } else { ", about {total.rounded_text()}" }
+
+  weight = mass.six_volume.mul_int(4)
+  center = [mass.moment.x, mass.moment.y, mass.moment.z].map(moment => Fraction(moment, weight))
+  exact = center.map(part => part.exact_text()).join(", ")
+  rounded = center.map(part => part.rounded_text()).join(", ")
+  about_center = if center.all(part => part.is_whole()) { "" } else { ", about ({rounded})" }
+  [
+    "volume: {total.exact_text()}{about_total}",
+    "six times the volume: {mass.six_volume.decimal()}",
+    "center of mass: ({exact}){about_center}",
+  ]
+}
