@@ -1,0 +1,33 @@
+import ./geometry { point }
+import ./reading { Unreadable }
+
+const three_vertices = "v 0 0 0\nv 1 0 0\nv 0 1 0\n"
+const triangle = Triangle { a: point(0, 0, 0), b: point(1, 0, 0), c: point(0, 1, 0) }
+
+test "a face can name its vertices in any of OBJ's ways" {
+  face = each("f 1 2 3", "f -3 -2 -1\n", "f 1/7 2/8/9 3//4", "\tf  1 2 3 # the only face\r\n")
+  expect parse(three_vertices + face) == [triangle]
+}
+
+test "what doesn't describe a surface is skipped" {
+  text = "\u{feff}# part\no part\n\nv 0 0 0 1\nv 1.0 0 0 0.5 0.5 0.5\nv 0 1 0\nv 9 9 9\nvn 0.6 0.8 0\nf 1 2 3"
+  expect parse(text) == [triangle]
+  expect parse("") == []
+}
+
+test "a flaw is reported with its line" {
+  (line, flaw) = each(
+    ("v 0.5 0 0", Flaw.bad_coordinate),
+    ("v 1 2", Flaw.bad_vertex),
+    ("v 1 2 3 v 4 5 6", Flaw.bad_vertex),
+    ("f 1 2", Flaw.not_triangle),
+    ("f 1 2 3 1", Flaw.not_triangle),
+    ("f 0 1 2", Flaw.unknown_vertex),
+    ("f 1 2 4", Flaw.unknown_vertex),
+    ("f 1 2 -4", Flaw.unknown_vertex),
+    ("f 1 2 -9223372036854775808", Flaw.unknown_vertex),
+    ("surf 0 1 0 1 1 2 3", Flaw.not_obj),
+  )
+
+  expect parse(three_vertices + line) fails Unreadable { place: "line 4", flaw }
+}
