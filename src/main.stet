@@ -3,13 +3,13 @@ import cli
 import io
 import system
 import ./audit
+import ./formats
 import ./geometry { Triangle }
-import ./obj
 import ./report
 
-// Checks that an OBJ model with whole-number corners bounds a solid, and gives its exact volume and
-// center of mass. Reads standard input if there's no FILE. Exits with 0 for a solid, 1 for a model
-// with faults, 2 for input that can't be read, and 3 for output that can't be written.
+// Checks that an OBJ or STL model with whole-number corners bounds a solid, and gives its exact
+// volume and center of mass. Reads standard input if there's no FILE. Exits with 0 for a solid, 1
+// for a model with faults, 2 for input that can't be read, and 3 for output that can't be written.
 data Options { file: cli.File? }
 
 Options is cli.Cli { file as "FILE" }
@@ -19,7 +19,7 @@ type Failure = bad_input(Text) | write_failed(Text)
 
 fn read_model(file: cli.File?) -> List<Triangle> {
   bytes = io.reader_or_stdin(file?.path()).read_all() catch e { fail Failure.bad_input("{e}") }
-  obj.parse(bytes) catch e { fail Failure.bad_input("{e.place}: {e.flaw.message}") }
+  formats.parse(bytes) catch e { fail Failure.bad_input("{e.place}: {e.flaw.message}") }
 }
 
 fn run(options: Options) -> u8 {

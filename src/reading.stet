@@ -8,6 +8,9 @@ pub table Flaw   | message: Str {
   not_triangle   | "a face has to have exactly three corners"
   unknown_vertex | "a corner has to be the number of an earlier vertex"
   not_obj        | "this isn't a line of an OBJ model made of triangles"
+  out_of_order   | "this line doesn't belong here in an STL model"
+  no_endsolid    | "the STL model is cut short, since it has no endsolid"
+  wrong_size     | "the input isn't text, and its size is wrong for a binary STL model"
 }
 
 // `place` is where the flaw is, as in "line 3".

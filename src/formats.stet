@@ -1,0 +1,14 @@
+// Chooses among the file formats.
+import ./geometry { Triangle }
+import ./obj
+import ./reading
+import ./stl
+
+// Goes by the contents, since standard input has no name. Binary STL is tried first, because its
+// comment often begins with "solid" too.
+pub fn parse(bytes: [u8]) -> List<Triangle> {
+  if stl.has_binary_size(bytes) or bytes.has(0) { return stl.parse_binary(bytes) }
+
+  first_word = reading.without_byte_order_mark(bytes).words().first() else return []
+  if first_word.equals_no_case_ascii("solid") { stl.parse_text(bytes) } else { obj.parse(bytes) }
+}

@@ -1,0 +1,86 @@
+import tasks
+import ./audit
+import ./geometry { point }
+import ./reading { Flaw, Unreadable }
+
+const triangle = Triangle { a: point(0, 0, -3), b: point(10, 0, 0), c: point(0, 1, 0) }
+
+const text_stl = """
+  solid part 7
+    facet normal 0.1 nan 1
+      outer loop
+        vertex 0 0 -3
+        vertex 1.000000e+01 0 0
+        vertex 0 1 0
+      endloop
+    endfacet
+  endsolid part 7
+
+  """
+
+// Holds `triangle`, but with this number as its first coordinate.
+fn binary_stl(x: F32) -> List<u8> {
+  var bytes = copy "solid, but binary".pad_end(80).bytes
+  bytes.put_le32(1)
+  numbers: [F32; 12] = [0.5, 0.5, 0.5, x, 0.0, -3.0, 10.0, 0.0, 0.0, 0.0, 1.0, 0.0]
+  for number in numbers { bytes.put_le32(number.bits()) }
+  bytes.put_le16(0)
+  bytes
+}
+
+test "each format is known by its contents" {
+  expect parse("v 0 0 -3\nv 10 0 0\nv 0 1 0\nf 1 2 3\n") == [triangle]
+  expect parse(text_stl) == [triangle]
+  expect parse("\u{feff}\n" + text_stl.upper_ascii().replace("\n", "\r\n")) == [triangle]
+  expect parse(binary_stl(-0.0)) == [triangle]
+}
+
+test "several solids in a file make one model" {
+  expect parse(text_stl + text_stl) == [triangle, triangle]
+}
+
+test "a flaw in text STL is reported with its place" {
+  (from, to, place, flaw) = each(
+    ("vertex 0 1 0", "vertex 0 1.5 0", "line 6", Flaw.bad_coordinate),
+    ("vertex 0 1 0", "vertex 0 1 0 0", "line 6", Flaw.bad_vertex),
+    ("vertex 0 1 0", "", "line 7", Flaw.not_triangle),
+    ("endloop", "vertex 1 1 1\nendloop", "line 8", Flaw.not_triangle),
+    ("endfacet", "", "line 9", Flaw.out_of_order),
+    ("endsolid part 7", "", "end of input", Flaw.no_endsolid),
+  )
+
+  expect parse(text_stl.replace(from, to)) fails Unreadable { place, flaw }
+}
+
+test "a binary coordinate has to be whole and in range" {
+  x = each(0.5, 1e-40, 9223372036854775808.0, F64.infinity(), F64.infinity() * 0.0)
+  expect parse(binary_stl(F32(x))) fails Unreadable { place: "triangle 1", flaw: :bad_coordinate }
+}
+
+test "a binary file has to be as long as it says" {
+  bytes = binary_stl(0.0)
+  wrong_size = Unreadable { place: "end of input", flaw: :wrong_size }
+  expect parse(bytes[..each(82..134)]) fails wrong_size
+  expect parse(bytes + [0]) fails wrong_size
+}
+
+const hollow: [u8] = embed "../examples/hollow.obj"
+
+// Each change replaces one byte, or cuts the input short there.
+test "damaged input is refused or audited" (format: u8, changes: List<(u16, u8?)>) {
+  var input = match format % 3 {
+    0 => copy hollow
+    1 => copy text_stl.bytes
+    else => binary_stl(0.0)
+  }
+
+  for (position, new_byte) in changes.first_items(3) {
+    index = Int(position) % input.size
+    if new_byte is some(byte) { input[index] = byte } else { input.truncate(index + 1) }
+  }
+
+  _ = tasks.isolated(limits: tasks.Limits { cpu: :total(1s), memory: 1 << 28 }, () => {
+    triangles = parse(input) catch _ { return false }
+    audit.examine(triangles) is :solid(_)
+  })
+}

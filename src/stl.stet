@@ -1,0 +1,77 @@
+// STL, as text and in binary. Its normals are ignored, since facing is worked out from the shape.
+import ./geometry { Point, Triangle, point }
+import ./reading { Flaw, Unreadable }
+
+// What the last line of a text file was.
+type Stage = outside | solid | facet | in_loop | end_of_loop
+
+// A file may have several solids, which together make one model.
+pub fn parse_text(bytes: [u8]) -> List<Triangle> {
+  var triangles = List<Triangle>(), corners = List<Point>(), stage = Stage.outside
+  reading.each_line(bytes, line => {
+    lowered = line.lower_ascii()
+    words = lowered.words().list()
+    match (stage, words[..]) {
+      (_, []) => {}
+      (:outside, ["solid", ..]) => stage = :solid
+      (:solid, ["facet", "normal", _, _, _]) => stage = :facet
+      (:facet, ["outer", "loop"]) => stage = :in_loop
+      (:in_loop, ["vertex", ..]) => corners.push(reading.vertex(words[1..]))
+      (:in_loop, ["endloop"]) => {
+        [a, b, c] = corners[..] else fail Flaw.not_triangle
+        triangles.push(Triangle { a, b, c })
+        corners.clear()
+        stage = :end_of_loop
+      }
+      (:end_of_loop, ["endfacet"]) => stage = :solid
+      (:solid, ["endsolid", ..]) => stage = :outside
+      else => fail Flaw.out_of_order
+    }
+  })
+
+  // A file that was cut short could have lost a whole cavity, and still look sound.
+  if stage != :outside {
+    fail Unreadable { place: "end of input", flaw: :no_endsolid }
+  }
+
+  triangles
+}
+
+// A binary file has a comment and a count. Then each triangle has a normal and three corners, which
+// are three floats each, and two spare bytes.
+const count_offset = 80
+const header_size = 84
+const record_size = 50
+
+pub fn has_binary_size(bytes: [u8]) -> Bool {
+  bytes.le32(count_offset) is some(count) and bytes.size == header_size + record_size * Int(count)
+}
+
+pub fn parse_binary(bytes: [u8]) -> List<Triangle> {
+  if not has_binary_size(bytes) { fail Unreadable { place: "end of input", flaw: :wrong_size } }
+
+  var triangles = List<Triangle>()
+  for record in bytes[header_size..].chunks(record_size) {
+    triangle = parse_record(record) catch flaw {
+      fail Unreadable { place: "triangle {triangles.size + 1}", flaw }
+    }
+
+    triangles.push(triangle)
+  }
+
+  triangles
+}
+
+fn parse_record(record: [u8]) -> Triangle {
+  Triangle { a: point_at(record, 12), b: point_at(record, 24), c: point_at(record, 36) }
+}
+
+fn point_at(record: [u8], at: Int) -> Point {
+  point(coordinate_at(record, at), coordinate_at(record, at + 4), coordinate_at(record, at + 8))
+}
+
+fn coordinate_at(record: [u8], at: Int) -> Int {
+  number = F64(F32.from_bits(record.load_le32(at)))
+  if number.floor() != number { fail Flaw.bad_coordinate }
+  number.to_int() else fail Flaw.bad_coordinate
+}
