@@ -1,7 +1,9 @@
 // Chooses among the file formats.
+import ./audit { Solid }
 import ./geometry { Triangle }
 import ./obj
 import ./reading
+import ./report
 import ./stl
 
 // Goes by the contents, since standard input has no name. Binary STL is tried first, because its
@@ -11,4 +13,14 @@ pub fn parse(bytes: [u8]) -> List<Triangle> {
 
   first_word = reading.without_byte_order_mark(bytes).words().first() else return []
   if first_word.equals_no_case_ascii("solid") { stl.parse_text(bytes) } else { obj.parse(bytes) }
+}
+
+// Writes text STL if the file's name ends in .stl, and otherwise OBJ. Binary STL would round.
+pub fn write<E>(solid: Solid, file_name: Str, add: fn([u8]) fails E) {
+  comments = report.measurements(solid.mass)
+  if file_name.lower_ascii().ends_with(".stl") {
+    stl.write_text(solid.triangles, comments, add)
+  } else {
+    obj.write(solid.triangles, comments, add)
+  }
 }

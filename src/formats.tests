@@ -2,6 +2,7 @@ import tasks
 import ./audit
 import ./geometry { point }
 import ./reading { Flaw, Unreadable }
+import ./shapes
 
 const triangle = Triangle { a: point(0, 0, -3), b: point(10, 0, 0), c: point(0, 1, 0) }
 
@@ -83,4 +84,42 @@ test "damaged input is refused or audited" (format: u8, changes: List<(u16, u8?)
     triangles = parse(input) catch _ { return false }
     audit.examine(triangles) is :solid(_)
   })
+}
+
+fn written(triangles: [Triangle], file_name: Str) -> Text {
+  :solid(solid) = audit.examine(triangles) else panic("expected a solid")
+  var bytes = List<u8>()
+  write(solid, file_name, piece => bytes.extend(piece))
+  bytes.into_text() else panic("both formats are text")
+}
+
+test "what's written reads back exactly" (a: Int, b: Int) {
+  if a == b { return }
+  outward = shapes.cube(min(a, b), max(a, b))
+  expect parse(written(outward.map(t => t.flipped()), each("a.obj", "a.stl"))) == outward
+}
+
+test "a written model has its volume and center of mass" {
+  wedge = shapes.wedge(point(0, 0, 0), 12)
+  expect written(wedge, "a.obj") == """
+    # volume: 288
+    # six times the volume: 1728
+    # center of mass: (3, 3, 3)
+    v 0 0 0
+    v 0 12 0
+    v 12 0 0
+    v 0 0 12
+    f 1 2 3
+    f 1 3 4
+    f 3 2 4
+    f 2 1 4
+
+    """
+
+  text = written(wedge, "a.stl")
+  expect text.starts_with(
+    "solid volume: 288; six times the volume: 1728; center of mass: (3, 3, 3)\n"
+  )
+  expect text.lines().filter_map(line => line.strip_prefix("  facet normal ")).join(", ")
+    == "0 0 -1, 0 -1 0, 0.5773503 0.5773503 0.5773503, -1 0 0"
 }

@@ -1,8 +1,8 @@
-// The command: reads a model, audits it and prints the report.
+// The command: reads a model, audits it, saves it if it's a solid, and prints the report.
 import cli
 import io
 import system
-import ./audit
+import ./audit { Solid }
 import ./formats
 import ./geometry { Triangle }
 import ./report
@@ -10,20 +10,39 @@ import ./report
 // Checks that an OBJ or STL model with whole-number corners bounds a solid, and gives its exact
 // volume and center of mass. Reads standard input if there's no FILE. Exits with 0 for a solid, 1
 // for a model with faults, 2 for input that can't be read, and 3 for output that can't be written.
-data Options { file: cli.File? }
+data Options {
+  file: cli.File?,
+  // save a solid here, facing outward: as STL if the name ends in .stl, or else OBJ
+  out: cli.File?,
+}
 
-Options is cli.Cli { file as "FILE" }
+Options is cli.Cli { file as "FILE", out as "-o --out OUT" }
 
 // Each case holds the message for the user.
 type Failure = bad_input(Text) | write_failed(Text)
 
-fn read_model(file: cli.File?) -> List<Triangle> {
-  bytes = io.reader_or_stdin(file?.path()).read_all() catch e { fail Failure.bad_input("{e}") }
+fn read_model(file: Path?) -> List<Triangle> {
+  bytes = io.reader_or_stdin(file).read_all() catch e { fail Failure.bad_input("{e}") }
   formats.parse(bytes) catch e { fail Failure.bad_input("{e.place}: {e.flaw.message}") }
 }
 
+// The saved model has only triangles, so saving over the input could lose its names and textures.
+fn refuse_to_overwrite_input(options: Options) {
+  (some(file), some(out)) = (options.file, options.out) else return
+  is_same = io.is_same_file(file.path(), out.path()) catch e { fail Failure.bad_input("{e}") }
+  if is_same { fail Failure.bad_input("--out names the input file") }
+}
+
+fn save(solid: Solid, file: Path, file_name: Str) {
+  io.save_or_print(file, add => formats.write(solid, file_name, add)) catch e {
+    fail Failure.write_failed("the model wasn't saved: {e}")
+  }
+}
+
 fn run(options: Options) -> u8 {
-  verdict = audit.examine(read_model(options.file))
+  refuse_to_overwrite_input(options)
+  verdict = audit.examine(read_model(options.file?.path()))
+  if verdict is :solid(solid) and options.out is some(out) { save(solid, out.path(), out.text()) }
   io.with_stdout(add => report.write(verdict, add)) catch e {
     fail Failure.write_failed("the report is incomplete: {e}")
   }

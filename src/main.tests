@@ -1,5 +1,8 @@
 // These tests run the real main on a simulated machine.
-import server/scenarios { CommandResult, run_command, start_command }
+import server/scenarios {
+  CommandResult, check_all_or_nothing, check_concurrent, read_file, run_command, start_command,
+  write_file,
+}
 
 const hollow: [u8] = embed "../examples/hollow.obj"
 const broken: [u8] = embed "../examples/broken.obj"
@@ -66,4 +69,43 @@ test "a reader that goes away ends the tool with 141" with scenarios {
     process.close_output()
     expect process.wait_for_exit(1m) == 141
   })
+}
+
+test "a saved model is the same solid, with nothing left to turn" with scenarios {
+  out = each("out.obj", "out.STL")
+  with_tool(() => {
+    expect run_command("hollow.obj --out {out}") == CommandResult { stdout: hollow_report }
+    expect run_command(out) == CommandResult { stdout: hollow_report.replace("way: 4", "way: 0") }
+    expect read_file(out)?.starts_with("solid") == (out == "out.STL")
+  })
+}
+
+test "nothing is saved for a model with faults" with scenarios {
+  with_tool(() => {
+    write_file("out.obj", "earlier")
+    expect run_command("broken.obj -o out.obj")
+      == CommandResult { exit_code: 1, stdout: broken_report }
+    expect read_file("out.obj") == "earlier"
+  })
+}
+
+test "the input isn't overwritten" with scenarios {
+  with_tool(() => {
+    expect run_command("hollow.obj -o ./hollow.obj") == refusal("--out names the input file")
+  })
+}
+
+test "a model that can't be saved exits with 3" with scenarios {
+  with_tool(() => {
+    stderr = "mesh-audit: the model wasn't saved: \"no/out.obj\": no such file or folder\n"
+    expect run_command("hollow.obj -o no/out.obj") == CommandResult { exit_code: 3, stderr }
+  })
+}
+
+test "whatever fails, the saved model is whole or absent" with scenarios {
+  with_tool(() => check_all_or_nothing("hollow.obj -o out.stl"))
+}
+
+test "a run that reads a model while another saves it sees all of it or none" with scenarios {
+  with_tool(() => check_concurrent("hollow.obj -o out.obj", "out.obj"))
 }

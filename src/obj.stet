@@ -1,5 +1,6 @@
 // Wavefront OBJ, in which `v X Y Z` is a vertex, and `f A B C` is a face made of numbered vertices.
 import ./geometry { Point, Triangle }
+import ./mesh
 import ./reading { Flaw }
 
 // These don't describe any surface. Anything else that isn't understood is refused, since skipping
@@ -37,4 +38,11 @@ fn corner(word: [u8], vertices: [Point]) -> Point {
   number = word.cut('/').0.to_int() else fail Flaw.unknown_vertex
   vertices.get(if number < 0 { vertices.size + number } else { number - 1 })
     else fail Flaw.unknown_vertex
+}
+
+pub fn write<E>(triangles: [Triangle], comments: [Text], add: fn([u8]) fails E) {
+  for comment in comments { add("# {comment}\n") }
+  welded = mesh.weld(triangles)
+  for p in welded.points { add("v {p.x} {p.y} {p.z}\n") }
+  for face in welded.faces { add("f {face.a + 1} {face.b + 1} {face.c + 1}\n") }
 }

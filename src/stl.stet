@@ -37,6 +37,27 @@ pub fn parse_text(bytes: [u8]) -> List<Triangle> {
   triangles
 }
 
+// STL has no comments, so they go in the solid's name. The triangles have to have area.
+pub fn write_text<E>(triangles: [Triangle], comments: [Text], add: fn([u8]) fails E) {
+  add("solid {comments.join("; ")}\n")
+  for triangle in triangles {
+    add("  facet normal {unit_normal_text(triangle)}\n    outer loop\n")
+    for p in triangle.corners() { add("      vertex {p.x} {p.y} {p.z}\n") }
+    add("    endloop\n  endfacet\n")
+  }
+
+  add("endsolid\n")
+}
+
+// This is the program's only inexact arithmetic. The format asks for it, and nothing depends on it.
+fn unit_normal_text(triangle: Triangle) -> Text {
+  normal = triangle.normal()
+  parts =
+    [normal.x, normal.y, normal.z].map(n => n.to_float() else panic("a normal is below 2^130"))
+  length = (parts[0] * parts[0] + parts[1] * parts[1] + parts[2] * parts[2]).sqrt()
+  parts.map(part => (part / length).to_fixed(7).without_trailing_zeros()).join(" ")
+}
+
 // A binary file has a comment and a count. Then each triangle has a normal and three corners, which
 // are three floats each, and two spare bytes.
 const count_offset = 80

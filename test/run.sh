@@ -26,6 +26,14 @@ expect_text out 'triangle 1: open edge from (1, 0, 0) to (0, 1, 0)'
 expect_exit 0 "$PROGRAM" < closed.obj
 expect_text out 'volume: 1/6'
 
+expect_exit 0 "$PROGRAM" --out saved.stl closed.obj
+expect_exit 0 "$PROGRAM" saved.stl
+expect_text out 'triangles that faced the wrong way: 0'
+
+ln -s closed.obj link.obj
+expect_exit 2 "$PROGRAM" closed.obj --out link.obj
+expect_text err '--out names the input file'
+
 expect_exit 2 "$PROGRAM" missing
 expect_text err 'no such file or folder'
 
