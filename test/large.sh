@@ -1,0 +1,47 @@
+#!/bin/sh
+# Audits large models with the built program, $PROGRAM. It runs in an empty folder.
+set -eu
+
+# Turns lines of the form "LOW_X LOW_Y LOW_Z HIGH_X HIGH_Y HIGH_Z" into an OBJ model of boxes. In
+# each box, half of the triangles face in and half face out.
+boxes() {
+  awk 'BEGIN { split("1 5 7 3  2 4 8 6  1 2 6 5  3 7 8 4  1 3 4 2  5 6 8 7", side, " ") }
+  {
+    for (i = 0; i < 8; i++) print "v", (i % 2 ? $4 : $1), (i % 4 > 1 ? $5 : $2), (i > 3 ? $6 : $3)
+    for (i = 1; i < 24; i += 4) {
+      print "f", side[i] - 9, side[i + 1] - 9, side[i + 2] - 9
+      print "f", side[i] - 9, side[i + 3] - 9, side[i + 2] - 9
+    }
+  }'
+}
+
+expect_line() {
+  grep -qxF -- "$1" report || { echo "expected '$1', but got: $(tail -n 5 report)"; exit 1; }
+}
+
+# A bar with a row of cavities has about a million triangles, and every ray runs through the row.
+awk 'BEGIN {
+  print 0, 0, 0, 160002, 4, 4
+  for (i = 0; i < 80000; i++) print 2 * i + 1, 1, 1, 2 * i + 2, 3, 3
+}' | boxes > bar.obj
+"$PROGRAM" bar.obj --out saved.obj > report
+expect_line 'solid: 960,012 triangles in 80,001 shells'
+expect_line 'triangles that faced the wrong way: 480,006'
+expect_line 'volume: 2240032'
+
+"$PROGRAM" saved.obj > report
+expect_line 'triangles that faced the wrong way: 0'
+expect_line 'volume: 2240032'
+
+# One more box, which rests on the bar's far end, is found among them.
+echo 160002 1 2 160003 2 3 | boxes >> bar.obj
+code=0
+"$PROGRAM" bar.obj > report || code=$?
+test "$code" = 1
+grep -q '^triangle 4: intersects triangles 960013, ' report
+
+# Of 5,000 cubes that are each inside the next, every other one is a cavity.
+awk 'BEGIN { for (i = 1; i <= 5000; i++) print -i, -i, -i, i, i, i }' | boxes | "$PROGRAM" > report
+expect_line 'shell 1: cavity in shell 2, 12 triangles starting at triangle 1, encloses 8'
+expect_line 'volume: 500150000000'
+expect_line 'center of mass: (0, 0, 0)'
