@@ -7,7 +7,13 @@ pub data Bounds { low: Point, high: Point }
 
 pub fn Bounds.at(p: Point) -> Bounds { Bounds { low: p, high: p } }
 
+spec fn Bounds.has(self, p: Point) -> Bool {
+  @low.x <= p.x <= @high.x and @low.y <= p.y <= @high.y and @low.z <= p.z <= @high.z
+}
+
 pub fn Bounds.of(triangle: Triangle) -> Bounds {
+  claim result.has(triangle.a) and result.has(triangle.b) and result.has(triangle.c)
+
   Bounds.at(triangle.a).joined(Bounds.at(triangle.b)).joined(Bounds.at(triangle.c))
 }
 
@@ -19,6 +25,10 @@ pub fn Bounds.joined(self, other: Bounds) -> Bounds {
 }
 
 pub fn Bounds.touches(self, other: Bounds) -> Bool {
+  claim every p: Point {
+    if @has(p) and other.has(p) { result }
+  }
+
   @low.x <= other.high.x
     and other.low.x <= @high.x
     and @low.y <= other.high.y
