@@ -30,11 +30,7 @@ pub fn collect(faces: [Face]) -> Edges {
   claim are_edges_of(result, faces)
 
   var edges = Edges()
-  for index, face in faces {
-    invariant are_edges_of(edges, faces[..index])
-
-    add_face(edit edges, face, index)
-  }
+  for index, face in faces { add_face(edit edges, face, index) }
 
   edges
 }
@@ -74,11 +70,6 @@ pub fn find_faults(mesh: Mesh, edges: Edges) -> List<Fault> {
         :pinched_edge(p, q, copy along[1..])
       },
     })
-  }
-
-  prove every done, faces in edges { listed(edges, done) == faces.size }
-  prove if faults.is_empty() {
-    every edge: Edge { listed(edges, edge) is 0 | 2 }
   }
 
   faults

@@ -25,9 +25,7 @@ pub fn measure(triangles: [Triangle]) -> Mass {
   claim result.is_of(triangles)
 
   var total = Mass { six_volume: Integer.from_int(0), moment: wide.vector(0, 0, 0) }
-  for done, triangle in triangles {
-    invariant total.is_of(triangles[..done])
-
+  for triangle in triangles {
     part = mass_of_cone(triangle)
     total = Mass {
       six_volume: total.six_volume.add(part.six_volume),

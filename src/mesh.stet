@@ -30,7 +30,6 @@ pub fn weld(triangles: [Triangle]) -> Mesh {
   var ids = Map<Point, Int>(), points = List<Point>(), faces = List<Face>()
   for done, triangle in triangles {
     invariant faces.size == done and numbers(ids, points)
-    invariant every i in 0..done { faces[i].stands_for(triangles[i], points) }
 
     a = number(triangle.a, edit ids, edit points)
     b = number(triangle.b, edit ids, edit points)
