@@ -17,3 +17,19 @@
 5. Every fault that's reported is real, and names the triangles that have it.
 6. The model that's written has my triangles, in my order, each facing out of the material.
 7. A coordinate is never rounded: it's read exactly, or the file is refused.
+
+## Other rules
+- Shells may be nested to any depth. One inside a body is a cavity, and one inside a cavity is a body.
+- Separate bodies make one solid of even density, with one volume and one center of mass.
+- A model with no triangles isn't a solid.
+- A fault that involves several triangles is listed once, under the first of them. A pinched corner
+  names one triangle from each part that meets there.
+- The ends of a pinched edge aren't also reported as pinched corners on its account.
+- A triangle with no area isn't tested for intersections. If it repeats a corner, it has no edges.
+- If there are faults, nothing is saved, and a file that `--out` names is left as it was.
+- `--out` can't name the input, since normals, textures, groups and unused vertices aren't saved.
+- The input's format is known by its contents. Its normals are ignored.
+- Any spelling of a whole number will do, such as 12.0 or 1.2e+01.
+- An OBJ face has to be a triangle of earlier vertices. Lines and points are ignored, and free-form
+  surfaces and unknown statements are refused.
+- An STL file that ends partway through a solid is refused. Several solids in one file make one model.
