@@ -1,9 +1,11 @@
 // Decides exactly whether two triangles intersect. Segments and triangles include their borders.
 import ./geometry {
-  Axis, Point, Sign, Triangle, determinant, normal_x, normal_y, normal_z, side, turn,
+  Axis, Point, Sign, Triangle, determinant, normal_along, normal_x, normal_y, normal_z, side,
+  sign_of, turn,
 }
+import ./overlap { Meeting, Weights, balance, is_corner, meet_elsewhere }
 
-part proofs/contact
+part proofs/contact, proofs/folds, proofs/weights
 
 // Returns true if the triangles have a point in common, other than the corners or the edge that
 // they share.
@@ -73,15 +75,13 @@ fn meet_beyond_corner(corner: Point, first: Triangle, second: Triangle) -> Bool 
   segment_meets(p, q, second) or segment_meets(r, s, first)
 }
 
-spec fn are_alike(m: Int, n: Int) -> Bool { (m > 0 and n > 0) or (m < 0 and n < 0) }
-
 // Two triangles on the edge from p to q overlap only if one is folded flat onto the other.
 fn is_folded(p: Point, q: Point, tip: Point, other_tip: Point) -> Bool {
-  claim if result { determinant(p, q, tip, other_tip) == 0 }
-  claim if result {
-    are_alike(normal_x(p, q, tip), normal_x(p, q, other_tip))
-      or are_alike(normal_y(p, q, tip), normal_y(p, q, other_tip))
-      or are_alike(normal_z(p, q, tip), normal_z(p, q, other_tip))
+  spec first = triangle(p, q, tip)
+  spec second = triangle(p, q, other_tip)
+  claim result == lies_folded(p, q, tip, other_tip)
+  claim if are_hinged(first, second) { result == meet_elsewhere(first, second) } by {
+    only_folds_meet(first, second)
   }
 
   side(p, q, tip, other_tip) == 0

@@ -67,6 +67,19 @@ pub spec fn normal_z(a: Point, b: Point, c: Point) -> Int {
   (b.x - a.x) * (c.y - a.y) - (b.y - a.y) * (c.x - a.x)
 }
 
+pub spec fn normal_along(a: Point, b: Point, c: Point, axis: Axis) -> Int {
+  match axis {
+    :x => normal_x(a, b, c)
+    :y => normal_y(a, b, c)
+    :z => normal_z(a, b, c)
+  }
+}
+
+// The corners aren't in line.
+pub spec fn Triangle.spans_plane(self) -> Bool {
+  normal_x(@a, @b, @c) != 0 or normal_y(@a, @b, @c) != 0 or normal_z(@a, @b, @c) != 0
+}
+
 // Six times the signed volume of a tetrahedron, which is positive if d is in front of a, b, c.
 pub spec fn determinant(a: Point, b: Point, c: Point, d: Point) -> Int {
   normal_x(a, b, c) * (d.x - a.x)
@@ -142,8 +155,7 @@ inline fn small_normal(a: Point, b: Point, c: Point, axis: Axis) -> i128 {
 pub fn Triangle.side_of(self, p: Point) -> Sign { side(@a, @b, @c, p) }
 
 pub fn Triangle.has_area(self) -> Bool {
-  claim result
-    == (normal_x(@a, @b, @c) != 0 or normal_y(@a, @b, @c) != 0 or normal_z(@a, @b, @c) != 0)
+  claim result == @spans_plane()
 
   turn(@a, @b, @c, :x) != 0 or turn(@a, @b, @c, :y) != 0 or turn(@a, @b, @c, :z) != 0
 }
