@@ -3,9 +3,9 @@ import ./geometry {
   Axis, Point, Sign, Triangle, determinant, normal_along, normal_x, normal_y, normal_z, side,
   sign_of, turn,
 }
-import ./overlap { Meeting, Weights, balance, is_corner, meet_elsewhere }
+import ./overlap { Meeting, Weights, balance, is_corner, meet, meet_elsewhere }
 
-part proofs/contact, proofs/folds, proofs/weights
+part proofs/contact, proofs/folds, proofs/planes, proofs/segments, proofs/weights
 
 // Returns true if the triangles have a point in common, other than the corners or the edge that
 // they share.
@@ -77,8 +77,8 @@ fn meet_beyond_corner(corner: Point, first: Triangle, second: Triangle) -> Bool 
 
 // Two triangles on the edge from p to q overlap only if one is folded flat onto the other.
 fn is_folded(p: Point, q: Point, tip: Point, other_tip: Point) -> Bool {
-  spec first = triangle(p, q, tip)
-  spec second = triangle(p, q, other_tip)
+  spec first = triangle_of(p, q, tip)
+  spec second = triangle_of(p, q, other_tip)
   claim result == lies_folded(p, q, tip, other_tip)
   claim if are_hinged(first, second) { result == meet_elsewhere(first, second) } by {
     only_folds_meet(first, second)
@@ -89,6 +89,10 @@ fn is_folded(p: Point, q: Point, tip: Point, other_tip: Point) -> Bool {
 }
 
 fn segment_meets(p: Point, q: Point, triangle: Triangle) -> Bool {
+  claim result == meet(segment(p, q), triangle)
+
+  proof one_side_misses(segment(p, q), triangle)
+  proof crossing_is_exact(p, q, triangle)
   p_side = triangle.side_of(p)
   q_side = triangle.side_of(q)
   if p_side == q_side {
@@ -105,8 +109,14 @@ fn segment_meets(p: Point, q: Point, triangle: Triangle) -> Bool {
 
 // Two convex shapes in a plane are apart only if the line along one of their edges parts them.
 fn segment_meets_in_plane(p: Point, q: Point, triangle: Triangle) -> Bool {
+  proved require height(p, triangle) == 0 and height(q, triangle) == 0
+
+  claim result == meet(segment(p, q), triangle)
+
   Triangle { a, b, c } = triangle
   (axis, inward) = view_of(triangle)
+  proof parting_is_exact(p, q, triangle, axis)
+  proof rotation_keeps_normal(triangle, axis)
   for (from, to) in [(a, b), (b, c), (c, a)] {
     if turn(from, to, p, axis) == -inward and turn(from, to, q, axis) == -inward { return false }
   }
@@ -117,6 +127,9 @@ fn segment_meets_in_plane(p: Point, q: Point, triangle: Triangle) -> Bool {
 
 // Returns an axis from which the triangle isn't seen edge-on, and the way that it turns from there.
 fn view_of(triangle: Triangle) -> (Axis, Sign) {
+  claim result.1 != 0
+  claim result.1 == sign_of(normal_along(triangle.a, triangle.b, triangle.c, result.0))
+
   for axis in Axis.all {
     sign = turn(triangle.a, triangle.b, triangle.c, axis)
     if sign != 0 { return (axis, sign) }

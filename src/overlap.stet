@@ -27,6 +27,10 @@ pub spec fn Meeting.is_in(self, s: Triangle, t: Triangle) -> Bool {
   @u.are_inside() and @v.are_inside() and balance(s, @u, t, @v)
 }
 
+pub spec fn meet(s: Triangle, t: Triangle) -> Bool {
+  any m: Meeting { m.is_in(s, t) }
+}
+
 pub spec fn is_corner(p: Point, t: Triangle) -> Bool { p == t.a or p == t.b or p == t.c }
 
 // The point isn't on a corner or an edge that s shares with t, since another corner has weight.

@@ -72,14 +72,14 @@ proof fn fold_meets(s: Triangle, t: Triangle, axis: Axis) {
     areas_balance(s, t.c, axis)
     sign = sign_of(whole)
     w = areas(s, t.c, axis).times(sign)
-    scaling_balances(triangle(t.c, t.c, t.c), weights(whole, 0, 0), s, areas(s, t.c, axis), sign)
+    scaling_balances(triangle_of(t.c, t.c, t.c), weights(whole, 0, 0), s, areas(s, t.c, axis), sign)
     tip_meets(s, w, t, sign * whole)
   }
 }
 
 proof fn tip_meets(s: Triangle, w: Weights, t: Triangle, total: Int) {
   require s.a == t.a and s.b == t.b, not is_corner(s.c, t), w.c > 0 and total > 0
-  require balance(triangle(t.c, t.c, t.c), weights(total, 0, 0), s, w)
+  require balance(triangle_of(t.c, t.c, t.c), weights(total, 0, 0), s, w)
 
   claim meet_elsewhere(s, t)
 

@@ -1,7 +1,7 @@
 // The algebra of weights, which the other proofs rest on.
 part of contact
 
-spec fn triangle(a: Point, b: Point, c: Point) -> Triangle { Triangle { a, b, c } }
+spec fn triangle_of(a: Point, b: Point, c: Point) -> Triangle { Triangle { a, b, c } }
 spec fn weights(a: Int, b: Int, c: Int) -> Weights { Weights { a, b, c } }
 
 spec fn are_alike(m: Int, n: Int) -> Bool { (m > 0 and n > 0) or (m < 0 and n < 0) }
@@ -49,7 +49,7 @@ proof fn areas_balance(t: Triangle, p: Point, axis: Axis) {
   require determinant(t.a, t.b, t.c, p) == 0
 
   spec whole = normal_along(t.a, t.b, t.c, axis)
-  claim balance(triangle(p, p, p), weights(whole, 0, 0), t, areas(t, p, axis)) by { cases axis }
+  claim balance(triangle_of(p, p, p), weights(whole, 0, 0), t, areas(t, p, axis)) by { cases axis }
 }
 
 proof fn scaling_balances(s: Triangle, u: Weights, t: Triangle, v: Weights, k: Int) {
