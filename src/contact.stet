@@ -5,7 +5,7 @@ import ./geometry {
 }
 import ./overlap { Meeting, Weights, balance, is_corner, meet, meet_elsewhere }
 
-part proofs/contact, proofs/folds, proofs/planes, proofs/segments, proofs/weights
+part proofs/borders, proofs/contact, proofs/folds, proofs/planes, proofs/segments, proofs/weights
 
 // Returns true if the triangles have a point in common, other than the corners or the edge that
 // they share.
@@ -52,16 +52,26 @@ pub proof fn neighbors_do_not_intersect(
 
 // If triangles that share no corner meet at all, then an edge of one of them meets the other.
 fn strangers_meet(first: Triangle, second: Triangle) -> Bool {
+  proved require second.spans_plane()
+
+  claim result == meet(first, second)
+
+  proof borders_decide(first, second)
   if is_on_one_side(first, second) or is_on_one_side(second, first) { return false }
   border_meets(first, second) or border_meets(second, first)
 }
 
 fn is_on_one_side(triangle: Triangle, plane: Triangle) -> Bool {
+  claim if result { not meet(triangle, plane) }
+
+  proof one_side_misses(triangle, plane)
   sign = plane.side_of(triangle.a)
   sign != 0 and plane.side_of(triangle.b) == sign and plane.side_of(triangle.c) == sign
 }
 
 fn border_meets(triangle: Triangle, other: Triangle) -> Bool {
+  claim result == border_touches(triangle, other)
+
   segment_meets(triangle.a, triangle.b, other)
     or segment_meets(triangle.b, triangle.c, other)
     or segment_meets(triangle.c, triangle.a, other)

@@ -65,3 +65,11 @@ proof fn corners_differ(t: Triangle) {
 
   claim t.a != t.b and t.b != t.c and t.c != t.a
 }
+
+proof fn meeting_is_mutual(s: Triangle, t: Triangle) {
+  claim meet(s, t) == meet(t, s)
+  claim meet_elsewhere(s, t) == meet_elsewhere(t, s)
+
+  prove every m: Meeting { m.is_in(s, t) == Meeting { u: m.v, v: m.u }.is_in(t, s) }
+  prove every m: Meeting { m.is_in(t, s) == Meeting { u: m.v, v: m.u }.is_in(s, t) }
+}
