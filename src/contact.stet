@@ -3,7 +3,10 @@ import ./geometry {
   Axis, Point, Sign, Triangle, determinant, normal_along, normal_x, normal_y, normal_z, side,
   sign_of, turn,
 }
-import ./overlap { Meeting, Weights, balance, is_corner, meet, meet_elsewhere }
+import ./overlap {
+  Meeting, Weights, are_intersecting, balance, is_corner, meet, meet_elsewhere, merely_share_edge,
+  segment,
+}
 
 part proofs/borders, proofs/contact, proofs/folds, proofs/planes, proofs/segments, proofs/weights
 
@@ -11,6 +14,15 @@ part proofs/borders, proofs/contact, proofs/folds, proofs/planes, proofs/segment
 // they share.
 pub fn intersect(first: Triangle, second: Triangle) -> Bool {
   require first.has_area() and second.has_area()
+
+  claim result == are_intersecting(first, second)
+
+  proof {
+    strangers_share_nothing(first, second)
+    folds_decide(first, second, first.a, first.b, first.c)
+    folds_decide(first, second, first.b, first.c, first.a)
+    folds_decide(first, second, first.c, first.a, first.b)
+  }
 
   match (second.has_corner(first.a), second.has_corner(first.b), second.has_corner(first.c)) {
     (false, false, false) => strangers_meet(first, second)
@@ -24,30 +36,15 @@ pub fn intersect(first: Triangle, second: Triangle) -> Bool {
   }
 }
 
-// Neighbors that merely share an edge never intersect. They're those for which some plane through
-// the edge, here the one through p, q and `wall`, has one triangle on each side.
-pub proof fn neighbors_do_not_intersect(
-  first: Triangle,
-  second: Triangle,
-  p: Point,
-  q: Point,
-  tip: Point,
-  other_tip: Point,
-  wall: Point,
-) {
-  require first.has_area() and second.has_area()
-  require first.has_corner(p) and first.has_corner(q) and first.has_corner(tip)
-  require second.has_corner(p) and second.has_corner(q) and second.has_corner(other_tip)
-  require determinant(p, q, tip, wall) > 0 and determinant(p, q, other_tip, wall) < 0
+// Neighbors that merely share an edge never intersect.
+pub proof fn neighbors_do_not_intersect(s: Triangle, t: Triangle, p: Point, q: Point) {
+  require s.spans_plane() and t.spans_plane(), merely_share_edge(s, t, p, q)
 
-  claim not intersect(first, second)
+  claim not are_intersecting(s, t)
 
-  prove p != q and tip != p and tip != q and other_tip != p and other_tip != q and tip != other_tip
+  prove every m: Meeting { not m.is_elsewhere(s, t) } by { meeting_is_on_edge(s, t, p, q, m) }
 
-  parted_is_not_folded(p, q, tip, other_tip, wall)
-  prove determinant(q, p, tip, wall) == -determinant(p, q, tip, wall)
-  prove determinant(q, p, other_tip, wall) == -determinant(p, q, other_tip, wall)
-  parted_is_not_folded(q, p, tip, other_tip, wall)
+  shared_corner_is_on_edge(s, t, p, q)
 }
 
 // If triangles that share no corner meet at all, then an edge of one of them meets the other.
@@ -80,19 +77,19 @@ fn border_meets(triangle: Triangle, other: Triangle) -> Bool {
 // If they have another point in common, the ray from the corner through that point stays in both
 // until it reaches the far edge of one of them. So only the far edges need testing.
 fn meet_beyond_corner(corner: Point, first: Triangle, second: Triangle) -> Bool {
+  proved require first.spans_plane() and second.spans_plane(), share_just(corner, first, second)
+
+  claim result == meet_elsewhere(first, second)
+
   (p, q) = first.edge_opposite(corner)
   (r, s) = second.edge_opposite(corner)
+  proof far_edges_decide(first, second, corner, p, q, r, s)
   segment_meets(p, q, second) or segment_meets(r, s, first)
 }
 
 // Two triangles on the edge from p to q overlap only if one is folded flat onto the other.
 fn is_folded(p: Point, q: Point, tip: Point, other_tip: Point) -> Bool {
-  spec first = triangle_of(p, q, tip)
-  spec second = triangle_of(p, q, other_tip)
   claim result == lies_folded(p, q, tip, other_tip)
-  claim if are_hinged(first, second) { result == meet_elsewhere(first, second) } by {
-    only_folds_meet(first, second)
-  }
 
   side(p, q, tip, other_tip) == 0
     and Axis.all.any(axis => turn(p, q, tip, axis) * turn(p, q, other_tip, axis) > 0)

@@ -40,9 +40,34 @@ pub spec fn Weights.leave_shared_part(self, s: Triangle, t: Triangle) -> Bool {
     or (@c > 0 and not is_corner(s.c, t))
 }
 
+pub spec fn Meeting.is_elsewhere(self, s: Triangle, t: Triangle) -> Bool {
+  @is_in(s, t) and (@u.leave_shared_part(s, t) or @v.leave_shared_part(t, s))
+}
+
 // The triangles have a point in common, other than the corners or the edge that they share.
 pub spec fn meet_elsewhere(s: Triangle, t: Triangle) -> Bool {
-  any m: Meeting {
-    m.is_in(s, t) and (m.u.leave_shared_part(s, t) or m.v.leave_shared_part(t, s))
-  }
+  opaque
+
+  any m: Meeting { m.is_elsewhere(s, t) }
+}
+
+// A triangle and its copy have their whole inside in common.
+pub spec fn are_intersecting(s: Triangle, t: Triangle) -> Bool {
+  meet_elsewhere(s, t) or (is_corner(s.a, t) and is_corner(s.b, t) and is_corner(s.c, t))
+}
+
+pub spec fn segment(p: Point, q: Point) -> Triangle { Triangle { a: p, b: q, c: q } }
+
+// Both triangles have the edge from p to q, and every point that they have in common is on it.
+pub spec fn merely_share_edge(s: Triangle, t: Triangle, p: Point, q: Point) -> Bool {
+  p != q
+    and is_corner(p, s)
+    and is_corner(q, s)
+    and is_corner(p, t)
+    and is_corner(q, t)
+    and every m: Meeting {
+      if m.is_in(s, t) {
+        any w: Weights { w.are_inside() and balance(s, m.u, segment(p, q), w) }
+      }
+    }
 }

@@ -1,8 +1,6 @@
 // The tests of a segment against a triangle are exact.
 part of contact
 
-spec fn segment(p: Point, q: Point) -> Triangle { triangle_of(p, q, q) }
-
 spec fn have_one_sign(w: Weights) -> Bool { are_alike(w.a, w.b) and are_alike(w.b, w.c) }
 
 proof fn mean_keeps_sign(u: Weights, values: Weights) {
