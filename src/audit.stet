@@ -1,12 +1,13 @@
 // Decides whether a model bounds a solid, and if it does, faces it outward and measures it.
 import big { Integer }
 import ./edges { Edges }
-import ./faults { Fault }
+import ./faults { Fault, are_real, list_all_collisions }
 import ./geometry { Triangle }
-import ./intersections { clash }
+import ./intersections
 import ./mass { Mass }
 import ./mesh { Mesh, weld }
 import ./nesting { Enclosure, Place }
+import ./overlap { collide }
 import ./pinches
 import ./shells { Member }
 
@@ -26,9 +27,9 @@ pub type Solid {
 // `six_volume` is positive, and ignores the shells inside this one.
 pub data Shell { first_triangle: Int, triangle_count: Int, six_volume: Integer, place: Place }
 
-spec fn none_clash(triangles: [Triangle]) -> Bool {
+spec fn none_collide(triangles: [Triangle]) -> Bool {
   every i in 0..triangles.size {
-    every j in i + 1..triangles.size { not clash(triangles[i], triangles[j]) }
+    every j in i + 1..triangles.size { not collide(triangles[i], triangles[j]) }
   }
 }
 
@@ -40,7 +41,12 @@ spec fn only_flips(turned: [Triangle], triangles: [Triangle]) -> Bool {
 
 pub fn examine(triangles: [Triangle]) -> Verdict {
   claim if result is :solid(_) { edges.is_closed(weld(triangles).faces) }
-  claim if result is :solid(_) { triangles.all(t => t.has_area()) and none_clash(triangles) }
+  claim if result is :solid(_) {
+    triangles.all(t => t.spans_plane()) and none_collide(triangles)
+  }
+
+  claim if result is :faulty(faults) { not faults.is_empty() and are_real(faults, triangles) }
+  claim if result is :faulty(faults) { list_all_collisions(faults, triangles) }
   claim if result is :solid(solid) { only_flips(solid.triangles, triangles) }
 
   if triangles.is_empty() { return :empty }
@@ -54,6 +60,7 @@ pub fn examine(triangles: [Triangle]) -> Verdict {
 // Returns the shells, and all the faults in how the faces are joined.
 fn follow_edges(mesh: Mesh) -> shells.Found {
   claim if result.faults.is_empty() { edges.is_closed(mesh.faces) }
+  claim every fault in result.faults { fault.problem is not :no_area | :intersects(_) }
 
   joins: Edges = edges.collect(mesh.faces)
   found = shells.find(mesh.faces, joins)
@@ -62,7 +69,8 @@ fn follow_edges(mesh: Mesh) -> shells.Found {
 }
 
 fn area_faults(triangles: [Triangle]) -> List<Fault> {
-  claim result.is_empty() == triangles.all(t => t.has_area())
+  claim result.is_empty() == triangles.all(t => t.spans_plane())
+  claim are_real(result, triangles)
 
   var faults = List<Fault>()
   for index, triangle in triangles {
@@ -73,7 +81,8 @@ fn area_faults(triangles: [Triangle]) -> List<Fault> {
 }
 
 fn intersection_faults(triangles: [Triangle]) -> List<Fault> {
-  claim if result.is_empty() { none_clash(triangles) }
+  claim list_all_collisions(result, triangles)
+  claim are_real(result, triangles)
 
   var faults = List<Fault>()
   for index, others in intersections.find(triangles) {

@@ -1,5 +1,6 @@
 // The reasons why a model doesn't bound a solid. Triangles are given by position, counting from 0.
-import ./geometry { Point }
+import ./geometry { Point, Triangle }
+import ./overlap { are_later_collisions, collide }
 
 // A fault that involves several triangles belongs to the first, and lists the others.
 pub data Fault { triangle: Int, problem: Problem }
@@ -11,3 +12,28 @@ pub type Problem =
   | pinched_corner(Point, others: List<Int>)  // It lists the first triangle of each other fan.
   | one_sided  // The triangle is the first of a shell like a Möbius strip or a Klein bottle.
   | intersects(others: List<Int>)
+
+pub spec fn Fault.is_real(self, triangles: [Triangle]) -> Bool {
+  match @problem {
+    :no_area => triangles.get(@triangle) is some(t) and not t.spans_plane()
+    :intersects(others) => others.size > 0 and are_later_collisions(others, triangles, @triangle)
+    :open_edge(_, _) | :pinched_edge(_, _, _) | :pinched_corner(_, _) | :one_sided => true
+  }
+}
+
+pub spec fn are_real(faults: [Fault], triangles: [Triangle]) -> Bool {
+  every fault in faults { fault.is_real(triangles) }
+}
+
+// Each pair of triangles that intersect is listed under the first of them.
+pub spec fn list_all_collisions(faults: [Fault], triangles: [Triangle]) -> Bool {
+  every i in 0..triangles.size {
+    every j in i + 1..triangles.size {
+      if collide(triangles[i], triangles[j]) {
+        any fault in faults {
+          fault.triangle == i and fault.problem is :intersects(others) and others.has(j)
+        }
+      }
+    }
+  }
+}

@@ -2,11 +2,18 @@
 import parallel
 import ./boxes { Bounds, Entry, Tree }
 import ./contact
-import ./geometry { Triangle }
+import ./geometry { Axis, Triangle }
+import ./overlap {
+  Meeting, Weights, are_intersecting, are_later_collisions, collide, meet_elsewhere,
+}
 
-// Triangles without area are left out, since they're faults already. Testing the boxes changes no
-// answer, because triangles that meet have boxes that touch.
-pub fn clash(first: Triangle, second: Triangle) -> Bool {
+part proofs/intersections
+
+// Testing the boxes changes no answer, because triangles that meet have boxes that touch.
+fn clash(first: Triangle, second: Triangle) -> Bool {
+  claim result == collide(first, second)
+
+  proof meeting_boxes_touch(first, second)
   first.has_area()
     and second.has_area()
     and Bounds.of(second).touches(Bounds.of(first))
@@ -16,9 +23,7 @@ pub fn clash(first: Triangle, second: Triangle) -> Bool {
 // For each triangle, returns the later ones that it intersects, in order.
 pub fn find(triangles: [Triangle]) -> List<List<Int>> {
   claim result.size == triangles.size
-  claim every i in 0..triangles.size {
-    every j in i + 1..triangles.size { result[i].has(j) == clash(triangles[i], triangles[j]) }
-  }
+  claim every i in 0..triangles.size { are_later_collisions(result[i], triangles, i) }
 
   tree = tree_of(triangles)
   parallel.filled_by(triangles.size, i => later_clashes(triangles, tree, i))
@@ -40,7 +45,15 @@ fn later_clashes(triangles: [Triangle], tree: Tree, i: Int) -> List<Int> {
   require 0 <= i < triangles.size
   proved require indexes(tree, triangles)
 
-  claim every j in i + 1..triangles.size { result.has(j) == clash(triangles[i], triangles[j]) }
+  claim are_later_collisions(result, triangles, i)
+
+  prove every j in 0..triangles.size {
+    if collide(triangles[i], triangles[j]) {
+      Bounds.of(triangles[j]).touches(Bounds.of(triangles[i]))
+    }
+  } by {
+    meeting_boxes_touch(triangles[i], triangles[j])
+  }
 
   nearby = tree.touching(Bounds.of(triangles[i]))
   nearby.filter(j => j > i and clash(triangles[i], triangles[j])).sorted()

@@ -71,3 +71,17 @@ pub spec fn merely_share_edge(s: Triangle, t: Triangle, p: Point, q: Point) -> B
       }
     }
 }
+
+// Triangles without area are left out, since they're faults already.
+pub spec fn collide(s: Triangle, t: Triangle) -> Bool {
+  opaque
+
+  s.spans_plane() and t.spans_plane() and are_intersecting(s, t)
+}
+
+// `others` has the triangles after i that it intersects, and no other numbers.
+pub spec fn are_later_collisions(others: [Int], triangles: [Triangle], i: Int) -> Bool {
+  0 <= i < triangles.size and every j: Int {
+    others.has(j) == (i < j < triangles.size and collide(triangles[i], triangles[j]))
+  }
+}
