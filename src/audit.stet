@@ -10,6 +10,7 @@ import ./nesting { Enclosure, Place }
 import ./overlap { collide }
 import ./pinches
 import ./shells { Member }
+import ./surface { is_closed }
 
 // Faults are in order of their triangles.
 pub type Verdict = empty | faulty(List<Fault>) | solid(Solid)
@@ -40,7 +41,7 @@ spec fn only_flips(turned: [Triangle], triangles: [Triangle]) -> Bool {
 }
 
 pub fn examine(triangles: [Triangle]) -> Verdict {
-  claim if result is :solid(_) { edges.is_closed(weld(triangles).faces) }
+  claim if result is :solid(_) { is_closed(triangles) }
   claim if result is :solid(_) {
     triangles.all(t => t.spans_plane()) and none_collide(triangles)
   }
@@ -51,18 +52,18 @@ pub fn examine(triangles: [Triangle]) -> Verdict {
 
   if triangles.is_empty() { return :empty }
 
-  surface = follow_edges(weld(triangles))
-  faults = area_faults(triangles) + surface.faults + intersection_faults(triangles)
+  joined = follow_edges(weld(triangles))
+  faults = area_faults(triangles) + joined.faults + intersection_faults(triangles)
   if not faults.is_empty() { return :faulty(faults.sorted_by(fault => fault.triangle)) }
-  :solid(face_outward(triangles, surface.shells))
+  :solid(face_outward(triangles, joined.shells))
 }
 
 // Returns the shells, and all the faults in how the faces are joined.
 fn follow_edges(mesh: Mesh) -> shells.Found {
-  claim if result.faults.is_empty() { edges.is_closed(mesh.faces) }
-  claim every fault in result.faults { fault.problem is not :no_area | :intersects(_) }
+  claim if result.faults.is_empty() { is_closed(mesh.triangles) }
+  claim are_real(result.faults, mesh.triangles)
 
-  joins: Edges = edges.collect(mesh.faces)
+  joins: Edges = edges.collect(mesh)
   found = shells.find(mesh.faces, joins)
   faults = edges.find_faults(mesh, joins) + pinches.find_faults(mesh, joins) + found.faults
   shells.Found { shells: found.shells, faults }

@@ -1,47 +1,72 @@
 // Finds the faces along each edge of a mesh. A closed surface has exactly two.
-import ./faults { Fault }
+import ./faults { Fault, are_real }
+import ./geometry { Point }
 import ./mesh { Face, Mesh }
+import ./surface { along, is_closed }
+
+part proofs/edges
 
 pub data Edge { low: Int, high: Int }
 
 // The faces that have each edge, in order.
 pub type Edges = Map<Edge, List<Int>>
 
-// A face with a repeated corner has no edges. Otherwise it would make its neighbors look pinched.
-pub spec fn has_edge(face: Face, edge: Edge) -> Bool {
-  not face.is_collapsed() and edge.low < edge.high and face.has(edge.low) and face.has(edge.high)
+pub spec fn Edge.is_in(self, mesh: Mesh) -> Bool { 0 <= @low < @high < mesh.points.size }
+
+pub spec fn listed(edges: Edges, edge: Edge) -> [Int] {
+  if edges.get(edge) is some(faces) { faces } else { [] }
 }
 
-pub spec fn is_closed(faces: [Face]) -> Bool {
-  every edge: Edge { faces.count(face => has_edge(face, edge)) is 0 | 2 }
+// The edges of the first `count` faces are listed, and nothing else is.
+spec fn lists_first(edges: Edges, mesh: Mesh, count: Int) -> Bool {
+  0 <= count <= mesh.triangles.size
+    and (every edge, faces in edges { edge.is_in(mesh) and faces.size > 0 })
+    and every edge: Edge {
+      if edge.is_in(mesh) {
+        listed(edges, edge)
+          == along(mesh.triangles[..count], mesh.points[edge.low], mesh.points[edge.high])
+      }
+    }
 }
 
-spec fn listed(edges: Edges, edge: Edge) -> Int {
-  if edges.get(edge) is some(faces) { faces.size } else { 0 }
-}
-
-pub spec fn are_edges_of(edges: Edges, faces: [Face]) -> Bool {
-  (every _, along in edges { along.size > 0 }) and every edge: Edge {
-    listed(edges, edge) == faces.count(face => has_edge(face, edge))
+pub spec fn are_edges_of(edges: Edges, mesh: Mesh) -> Bool {
+  (every edge, faces in edges { edge.is_in(mesh) and faces.size > 0 }) and every edge: Edge {
+    if edge.is_in(mesh) {
+      listed(edges, edge) == along(mesh.triangles, mesh.points[edge.low], mesh.points[edge.high])
+    }
   }
 }
 
-pub fn collect(faces: [Face]) -> Edges {
-  claim are_edges_of(result, faces)
+pub fn collect(mesh: Mesh) -> Edges {
+  claim are_edges_of(result, mesh)
 
   var edges = Edges()
-  for index, face in faces { add_face(edit edges, face, index) }
+  for index, face in mesh.faces {
+    invariant lists_first(edges, mesh, index)
+
+    add_face(edit edges, face, index)
+    prove every edge: Edge { is_step(mesh, index, edge) } by { next_face(mesh, index, edge) }
+  }
 
   edges
 }
 
+spec fn is_side_of(edge: Edge, face: Face) -> Bool {
+  not face.is_collapsed() and edge.low < edge.high and face.has(edge.low) and face.has(edge.high)
+}
+
 fn add_face(edit edges: Edges, face: Face, index: Int) {
   claim every edge: Edge {
-    listed(edges, edge) == listed(old edges, edge) + Int(has_edge(face, edge))
+    listed(edges, edge)
+      == if is_side_of(edge, face) {
+        listed(old edges, edge) + [index]
+      } else {
+        listed(old edges, edge)
+      }
   }
 
-  claim if every _, along in old edges { along.size > 0 } {
-    every _, along in edges { along.size > 0 }
+  claim every edge: Edge {
+    edges.has(edge) == ((old edges).has(edge) or is_side_of(edge, face))
   }
 
   if face.is_collapsed() { return }
@@ -50,27 +75,33 @@ fn add_face(edit edges: Edges, face: Face, index: Int) {
   edges.get_or_insert(between(face.c, face.a), []).push(index)
 }
 
-fn between(a: Int, b: Int) -> Edge { Edge { low: min(a, b), high: max(a, b) } }
+pub fn between(a: Int, b: Int) -> Edge { Edge { low: min(a, b), high: max(a, b) } }
 
 // Reports the edges that have one face, or more than two.
 pub fn find_faults(mesh: Mesh, edges: Edges) -> List<Fault> {
-  claim if are_edges_of(edges, mesh.faces) { result.is_empty() == is_closed(mesh.faces) }
+  proved require are_edges_of(edges, mesh)
+
+  claim result.is_empty() == is_closed(mesh.triangles)
+  claim are_real(result, mesh.triangles)
 
   var faults = List<Fault>()
-  for edge, along in edges {
-    invariant faults.is_empty() == every done, faces in edges { _rest.has(done) or faces.size == 2 }
+  for edge, faces in edges {
+    invariant faults.is_empty()
+      == every done, _ in edges { _rest.has(done) or listed(edges, done).size == 2 }
+    invariant are_real(faults, mesh.triangles)
 
-    if along.size == 2 { continue }
+    if faces.size == 2 { continue }
     (p, q) = (mesh.points[edge.low], mesh.points[edge.high])
     faults.push(Fault {
-      triangle: along[0],
-      problem: if along.size == 1 {
+      triangle: faces[0],
+      problem: if faces.size == 1 {
         :open_edge(p, q)
       } else {
-        :pinched_edge(p, q, copy along[1..])
+        :pinched_edge(p, q, copy faces[1..])
       },
     })
   }
 
+  proof if faults.is_empty() { pairs_close(mesh, edges) }
   faults
 }

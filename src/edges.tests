@@ -6,7 +6,7 @@ const origin = point(0, 0, 0)
 
 fn faults_of(triangles: [Triangle]) -> List<Fault> {
   mesh = weld(triangles)
-  find_faults(mesh, collect(mesh.faces))
+  find_faults(mesh, collect(mesh))
 }
 
 test "a missing triangle leaves an open edge on each of its neighbors" {

@@ -1,6 +1,7 @@
 // The reasons why a model doesn't bound a solid. Triangles are given by position, counting from 0.
 import ./geometry { Point, Triangle }
 import ./overlap { are_later_collisions, collide }
+import ./surface { along }
 
 // A fault that involves several triangles belongs to the first, and lists the others.
 pub data Fault { triangle: Int, problem: Problem }
@@ -17,7 +18,10 @@ pub spec fn Fault.is_real(self, triangles: [Triangle]) -> Bool {
   match @problem {
     :no_area => triangles.get(@triangle) is some(t) and not t.spans_plane()
     :intersects(others) => others.size > 0 and are_later_collisions(others, triangles, @triangle)
-    :open_edge(_, _) | :pinched_edge(_, _, _) | :pinched_corner(_, _) | :one_sided => true
+    :open_edge(p, q) => along(triangles, p, q) == [@triangle]
+    :pinched_edge(p, q, others) =>
+      others.size >= 2 and along(triangles, p, q) == [@triangle] + others
+    :pinched_corner(_, _) | :one_sided => true
   }
 }
 

@@ -16,16 +16,27 @@ pub spec fn is_at(points: [Point], id: Int, p: Point) -> Bool {
   0 <= id < points.size and points[id] == p
 }
 
-pub data Mesh { points: List<Point>, faces: List<Face> }
+// Each face has its triangle's corners, and no point is listed twice.
+pub type Mesh {
+  pub readonly points: List<Point>,
+  pub readonly faces: List<Face>,
+  pub readonly triangles: ProofOnly<List<Triangle>>,
+}
+  claim @faces.size == @triangles.size
+  claim every i in 0..@faces.size { @faces[i].stands_for(@triangles[i], @points) }
+  claim every i in 0..@points.size {
+    every j in 0..i { @points[i] != @points[j] }
+  }
+
+// The position in `points` of a triangle's corner.
+pub spec fn Mesh.corner_id(self, index: Int, p: Point) -> Int {
+  face = @faces.get(index) else return 0
+  if p == @triangles[index].a { face.a } else if p == @triangles[index].b { face.b } else { face.c }
+}
 
 // Points are numbered in the order that they first appear.
 pub fn weld(triangles: [Triangle]) -> Mesh {
-  // Each face has its triangle's corners, and no point is listed twice.
-  claim result.faces.size == triangles.size
-  claim every i in 0..triangles.size { result.faces[i].stands_for(triangles[i], result.points) }
-  claim every i in 0..result.points.size {
-    every j in 0..i { result.points[i] != result.points[j] }
-  }
+  claim result.triangles == triangles
 
   var ids = Map<Point, Int>(), points = List<Point>(), faces = List<Face>()
   for done, triangle in triangles {
@@ -37,7 +48,7 @@ pub fn weld(triangles: [Triangle]) -> Mesh {
     faces.push(Face { a, b, c })
   }
 
-  Mesh { points, faces }
+  Mesh { points, faces, triangles: proof_only(triangles) }
 }
 
 spec fn numbers(ids: Map<Point, Int>, points: [Point]) -> Bool {

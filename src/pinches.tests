@@ -7,7 +7,7 @@ const origin = point(0, 0, 0)
 
 fn faults_of(triangles: [Triangle]) -> List<Fault> {
   mesh = weld(triangles)
-  find_faults(mesh, collect(mesh.faces))
+  find_faults(mesh, collect(mesh))
 }
 
 test "two bodies on one corner pinch it" {

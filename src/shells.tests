@@ -1,9 +1,12 @@
 import ./edges { collect }
-import ./geometry { point }
+import ./geometry { Triangle, point }
 import ./mesh { weld }
 import ./shapes
 
-fn shells_of(faces: [Face]) -> Found { find(faces, collect(faces)) }
+fn shells_of(triangles: [Triangle]) -> Found {
+  mesh = weld(triangles)
+  find(mesh.faces, collect(mesh))
+}
 
 test "finds separate shells, and the faces that disagree with the first" (flips: [Bool; 16]) {
   var triangles = shapes.cube(0, 1) + shapes.wedge(point(5, 5, 5), 1)
@@ -18,12 +21,18 @@ test "finds separate shells, and the faces that disagree with the first" (flips:
     })
   })
 
-  expect shells_of(weld(triangles).faces) == Found { shells: expected, faults: [] }
+  expect shells_of(triangles) == Found { shells: expected, faults: [] }
 }
 
 test "a Möbius strip is one-sided" {
-  strip = List.filled_by(5, i => Face { a: i, b: (i + 1) % 5, c: (i + 2) % 5 })
-  found = shells_of([Face { a: 7, b: 8, c: 9 }] + strip)
+  points = List.filled_by(8, t => point(t, t * t, t * t * t))
+  strip = List.filled_by(5, i => Triangle {
+    a: points[i],
+    b: points[(i + 1) % 5],
+    c: points[(i + 2) % 5],
+  })
+
+  found = shells_of([Triangle { a: points[5], b: points[6], c: points[7] }] + strip)
   expect found.faults == [Fault { triangle: 1, problem: :one_sided }]
   expect found.shells == [[Member { index: 0, is_reversed: false }]]
 }

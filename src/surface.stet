@@ -1,0 +1,42 @@
+// What it means for triangles to be joined into a proper surface. This is only for claims, and is
+// in terms of the user's triangles and points.
+import ./geometry { Point, Triangle }
+import ./overlap { is_corner }
+
+pub spec fn has_three_corners(t: Triangle) -> Bool { t.a != t.b and t.b != t.c and t.c != t.a }
+
+// A triangle with a repeated corner has no edges. Otherwise it would make its neighbors look
+// pinched.
+pub spec fn has_edge(t: Triangle, p: Point, q: Point) -> Bool {
+  has_three_corners(t) and p != q and is_corner(p, t) and is_corner(q, t)
+}
+
+// The positions of the triangles that have the edge from p to q, in order.
+pub spec fn along(triangles: [Triangle], p: Point, q: Point) -> [Int] {
+  opaque
+
+  claim every i: Int {
+    result.has(i) == (0 <= i < triangles.size and has_edge(triangles[i], p, q))
+  }
+
+  claim every k in 0..result.size {
+    every j in 0..k { result[j] < result[k] }
+  }
+
+  claim result.size == triangles.count(t => has_edge(t, p, q))
+
+  last = triangles.last() else return []
+  earlier = along(triangles[..triangles.size - 1], p, q)
+  if has_edge(last, p, q) { earlier + [triangles.size - 1] } else { earlier }
+}
+
+// Each edge has exactly two triangles.
+pub spec fn is_closed(triangles: [Triangle]) -> Bool {
+  every p: Point {
+    every q: Point { along(triangles, p, q).size is 0 | 2 }
+  }
+}
+
+pub proof fn edges_have_no_direction(triangles: [Triangle], p: Point, q: Point) {
+  claim along(triangles, p, q) == along(triangles, q, p)
+}
