@@ -10,7 +10,7 @@ import ./nesting { Enclosure, Place }
 import ./overlap { collide }
 import ./pinches
 import ./shells { Member }
-import ./surface { is_closed }
+import ./surface { has_no_pinched_corner, is_closed }
 
 // Faults are in order of their triangles.
 pub type Verdict = empty | faulty(List<Fault>) | solid(Solid)
@@ -41,7 +41,7 @@ spec fn only_flips(turned: [Triangle], triangles: [Triangle]) -> Bool {
 }
 
 pub fn examine(triangles: [Triangle]) -> Verdict {
-  claim if result is :solid(_) { is_closed(triangles) }
+  claim if result is :solid(_) { is_closed(triangles) and has_no_pinched_corner(triangles) }
   claim if result is :solid(_) {
     triangles.all(t => t.spans_plane()) and none_collide(triangles)
   }
@@ -60,7 +60,10 @@ pub fn examine(triangles: [Triangle]) -> Verdict {
 
 // Returns the shells, and all the faults in how the faces are joined.
 fn follow_edges(mesh: Mesh) -> shells.Found {
-  claim if result.faults.is_empty() { is_closed(mesh.triangles) }
+  claim if result.faults.is_empty() {
+    is_closed(mesh.triangles) and has_no_pinched_corner(mesh.triangles)
+  }
+
   claim are_real(result.faults, mesh.triangles)
 
   joins: Edges = edges.collect(mesh)

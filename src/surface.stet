@@ -40,3 +40,58 @@ pub spec fn is_closed(triangles: [Triangle]) -> Bool {
 pub proof fn edges_have_no_direction(triangles: [Triangle], p: Point, q: Point) {
   claim along(triangles, p, q) == along(triangles, q, p)
 }
+
+// A number for each triangle.
+pub spec data Labels { values: List<Int> }
+
+pub spec fn Labels.of(self, index: Int) -> Int { @values.get(index) else 0 }
+
+pub spec fn Labels.part_no_neighbors_at(self, triangles: [Triangle], corner: Point) -> Bool {
+  every q: Point {
+    every i in 0..triangles.size {
+      every j in 0..triangles.size {
+        if has_edge(triangles[i], corner, q) and has_edge(triangles[j], corner, q) {
+          @of(i) == @of(j)
+        }
+      }
+    }
+  }
+}
+
+// The two triangles can't be told apart without cutting an edge that ends at this corner.
+pub spec fn in_one_fan(triangles: [Triangle], corner: Point, i: Int, j: Int) -> Bool {
+  every labels: Labels {
+    if labels.part_no_neighbors_at(triangles, corner) { labels.of(i) == labels.of(j) }
+  }
+}
+
+pub spec fn is_around(triangles: [Triangle], corner: Point, index: Int) -> Bool {
+  triangles.get(index) is some(t) and has_three_corners(t) and is_corner(corner, t)
+}
+
+pub spec fn has_no_pinched_corner(triangles: [Triangle]) -> Bool {
+  every p: Point {
+    every i in 0..triangles.size {
+      every j in 0..triangles.size {
+        if is_around(triangles, p, i) and is_around(triangles, p, j) {
+          in_one_fan(triangles, p, i, j)
+        }
+      }
+    }
+  }
+}
+
+// `chosen` has exactly one triangle from each fan at this corner.
+pub spec fn stand_for_fans(chosen: [Int], triangles: [Triangle], corner: Point) -> Bool {
+  opaque
+
+  (every i in chosen { is_around(triangles, corner, i) })
+    and (every k in 0..chosen.size {
+      every j in 0..k { not in_one_fan(triangles, corner, chosen[j], chosen[k]) }
+    })
+    and every i in 0..triangles.size {
+      if is_around(triangles, corner, i) {
+        any j in chosen { in_one_fan(triangles, corner, i, j) }
+      }
+    }
+}
