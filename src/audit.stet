@@ -67,7 +67,7 @@ fn follow_edges(mesh: Mesh) -> shells.Found {
   claim are_real(result.faults, mesh.triangles)
 
   joins: Edges = edges.collect(mesh)
-  found = shells.find(mesh.faces, joins)
+  found = shells.find(mesh, joins)
   faults = edges.find_faults(mesh, joins) + pinches.find_faults(mesh, joins) + found.faults
   shells.Found { shells: found.shells, faults }
 }

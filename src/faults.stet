@@ -1,7 +1,7 @@
 // The reasons why a model doesn't bound a solid. Triangles are given by position, counting from 0.
 import ./geometry { Point, Triangle }
 import ./overlap { are_later_collisions, collide }
-import ./surface { along, stand_for_fans }
+import ./surface { along, are_one_side, stand_for_fans }
 
 // A fault that involves several triangles belongs to the first, and lists the others.
 pub data Fault { triangle: Int, problem: Problem }
@@ -23,7 +23,8 @@ pub spec fn Fault.is_real(self, triangles: [Triangle]) -> Bool {
       others.size >= 2 and along(triangles, p, q) == [@triangle] + others
     :pinched_corner(p, others) =>
       others.size >= 1 and stand_for_fans([@triangle] + others, triangles, p)
-    :one_sided => true
+    :one_sided =>
+      0 <= @triangle < triangles.size and are_one_side(triangles, 2 * @triangle, 2 * @triangle + 1)
   }
 }
 

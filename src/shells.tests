@@ -5,7 +5,7 @@ import ./shapes
 
 fn shells_of(triangles: [Triangle]) -> Found {
   mesh = weld(triangles)
-  find(mesh.faces, collect(mesh))
+  find(mesh, collect(mesh))
 }
 
 test "finds separate shells, and the faces that disagree with the first" (flips: [Bool; 16]) {

@@ -41,7 +41,7 @@ pub proof fn edges_have_no_direction(triangles: [Triangle], p: Point, q: Point) 
   claim along(triangles, p, q) == along(triangles, q, p)
 }
 
-// A number for each triangle.
+// A number for each triangle, or for each side of one.
 pub spec data Labels { values: List<Int> }
 
 pub spec fn Labels.of(self, index: Int) -> Int { @values.get(index) else 0 }
@@ -94,4 +94,63 @@ pub spec fn stand_for_fans(chosen: [Int], triangles: [Triangle], corner: Point) 
         any j in chosen { in_one_fan(triangles, corner, i, j) }
       }
     }
+}
+
+// Going around t, q comes straight after p.
+pub spec fn runs(t: Triangle, p: Point, q: Point) -> Bool {
+  (t.a == p and t.b == q) or (t.b == p and t.c == q) or (t.c == p and t.a == q)
+}
+
+// These are the only two triangles on the edge from p to q.
+pub spec fn are_neighbors(triangles: [Triangle], i: Int, j: Int, p: Point, q: Point) -> Bool {
+  0 <= i < j < triangles.size and along(triangles, p, q) == [i, j]
+}
+
+// Neighbors that face the same way run along their edge in opposite directions.
+pub spec fn disagree(triangles: [Triangle], i: Int, j: Int, p: Point, q: Point) -> Bool {
+  (some(s), some(t)) = (triangles.get(i), triangles.get(j)) else return false
+  runs(s, p, q) == runs(t, p, q)
+}
+
+pub spec fn Labels.part_no_neighbors(self, triangles: [Triangle]) -> Bool {
+  every p: Point {
+    every q: Point {
+      every i in 0..triangles.size {
+        every j in 0..triangles.size {
+          if are_neighbors(triangles, i, j, p, q) { @of(i) == @of(j) }
+        }
+      }
+    }
+  }
+}
+
+// The two triangles can't be told apart without cutting an edge between neighbors.
+pub spec fn in_one_shell(triangles: [Triangle], i: Int, j: Int) -> Bool {
+  every labels: Labels {
+    if labels.part_no_neighbors(triangles) { labels.of(i) == labels.of(j) }
+  }
+}
+
+// These labels are for sides, where a triangle's front is 2 * index and its back is one more. Each
+// side has the label of the side that it runs on into, across any edge.
+pub spec fn Labels.follow_sides(self, triangles: [Triangle]) -> Bool {
+  every p: Point {
+    every q: Point {
+      every i in 0..triangles.size {
+        every j in 0..triangles.size {
+          if are_neighbors(triangles, i, j, p, q) {
+            @of(2 * i) == @of(2 * j + Int(disagree(triangles, i, j, p, q)))
+              and @of(2 * i + 1) == @of(2 * j + 1 - Int(disagree(triangles, i, j, p, q)))
+          }
+        }
+      }
+    }
+  }
+}
+
+// Paint that's spread from one of the sides has to reach the other.
+pub spec fn are_one_side(triangles: [Triangle], j: Int, k: Int) -> Bool {
+  every labels: Labels {
+    if labels.follow_sides(triangles) { labels.of(j) == labels.of(k) }
+  }
 }
