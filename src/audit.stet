@@ -9,7 +9,7 @@ import ./mesh { Mesh, weld }
 import ./nesting { Enclosure, Place }
 import ./overlap { collide }
 import ./pinches
-import ./shells { Member }
+import ./shells { Member, Plan, are_shells_of }
 import ./surface { has_no_pinched_corner, is_closed }
 
 // Faults are in order of their triangles.
@@ -55,7 +55,7 @@ pub fn examine(triangles: [Triangle]) -> Verdict {
   joined = follow_edges(weld(triangles))
   faults = area_faults(triangles) + joined.faults + intersection_faults(triangles)
   if not faults.is_empty() { return :faulty(faults.sorted_by(fault => fault.triangle)) }
-  :solid(face_outward(triangles, joined.shells))
+  :solid(face_outward(triangles, joined.shells, joined.plan))
 }
 
 // Returns the shells, and all the faults in how the faces are joined.
@@ -64,12 +64,13 @@ fn follow_edges(mesh: Mesh) -> shells.Found {
     is_closed(mesh.triangles) and has_no_pinched_corner(mesh.triangles)
   }
 
+  claim if result.faults.is_empty() { are_shells_of(result.shells, result.plan, mesh.triangles) }
   claim are_real(result.faults, mesh.triangles)
 
   joins: Edges = edges.collect(mesh)
   found = shells.find(mesh, joins)
   faults = edges.find_faults(mesh, joins) + pinches.find_faults(mesh, joins) + found.faults
-  shells.Found { shells: found.shells, faults }
+  shells.Found { shells: found.shells, faults, plan: found.plan }
 }
 
 fn area_faults(triangles: [Triangle]) -> List<Fault> {
@@ -99,7 +100,9 @@ fn intersection_faults(triangles: [Triangle]) -> List<Fault> {
 }
 
 // A body's triangles face out of it, and a cavity's face into it, so cavities count as negative.
-fn face_outward(triangles: [Triangle], members: [List<Member>]) -> Solid {
+fn face_outward(triangles: [Triangle], members: [List<Member>], plan: ProofOnly<Plan>) -> Solid {
+  proved require are_shells_of(members, plan, triangles)
+
   claim only_flips(result.triangles, triangles)
 
   var enclosures = List<Enclosure>(), is_inside_out = List<Bool>()

@@ -4,36 +4,116 @@ import ./edges { Edge, Edges, are_edges_of, edge_is_listed, edge_of, listed }
 import ./faults { Fault, are_real }
 import ./geometry { Point, Triangle }
 import ./mesh { Face, Mesh }
-import ./surface { along, are_neighbors, are_one_side, disagree, in_one_shell, runs }
+import ./surface {
+  Labels, along, numbers_shells, positions, are_neighbors, are_one_side, disagree, in_one_shell,
+  runs,
+}
 
-part proofs/shells
+part proofs/members, proofs/shells
 
 // A face of a shell, and whether it has to be turned over to agree with the shell's first face.
 pub data Member { index: Int, is_reversed: Bool }
 
 // Both lists are in order of each shell's first face. A one-sided shell is only in `faults`.
-pub data Found { shells: List<List<Member>>, faults: List<Fault> }
+pub data Found { shells: List<List<Member>>, faults: List<Fault>, plan: ProofOnly<Plan> }
+
+// The same as `Found.shells`, but by face.
+pub spec data Plan { shell_of: List<Int>, is_reversed: List<Bool> }
+
+// Neighbors are in one shell, and agree once those that are marked have been turned over.
+pub spec fn mends_shells(is_reversed: [Bool], shell_of: [Int], triangles: [Triangle]) -> Bool {
+  is_reversed.size == triangles.size and shell_of.size == triangles.size and every p: Point {
+    every q: Point {
+      every i in 0..triangles.size {
+        every j in 0..triangles.size {
+          if are_neighbors(triangles, i, j, p, q) {
+            shell_of[i] == shell_of[j]
+              and (is_reversed[i] != is_reversed[j]) == disagree(triangles, i, j, p, q)
+          }
+        }
+      }
+    }
+  }
+}
+
+pub spec fn are_members(members: [Member], shell: Int, plan: Plan) -> Bool {
+  members.size == positions(plan.shell_of, shell).size and every k, member in members {
+    member.index == positions(plan.shell_of, shell)[k]
+      and plan.is_reversed.get(member.index) == member.is_reversed
+  }
+}
+
+pub spec fn lists_members(shells: [List<Member>], plan: Plan) -> Bool {
+  (every shell in plan.shell_of { 0 <= shell < shells.size })
+    and every shell, members in shells { members.size > 0 and are_members(members, shell, plan) }
+}
+
+pub spec fn are_shells_of(shells: [List<Member>], plan: Plan, triangles: [Triangle]) -> Bool {
+  lists_members(shells, plan)
+    and numbers_shells(plan.shell_of, triangles)
+    and mends_shells(plan.is_reversed, plan.shell_of, triangles)
+}
 
 pub fn find(mesh: Mesh, edges: Edges) -> Found {
   proved require are_edges_of(edges, mesh)
 
   claim are_real(result.faults, mesh.triangles)
+  claim if result.faults.is_empty() { are_shells_of(result.shells, result.plan, mesh.triangles) }
 
   labels = label_sides(mesh, edges)
-  var shells = Map<Int, List<Member>>(), faults = List<Fault>()
+  var shells = List<List<Member>>(), shell_of = List<Int>()
   for index in 0..mesh.faces.size {
-    invariant are_real(faults, mesh.triangles)
+    invariant shell_of.size == index and follows_labels(shell_of, labels, shells.size)
+    invariant lists_members(shells, Plan { shell_of, is_reversed: reversals(labels) })
 
     prove is_labeled(labels, mesh.triangles, index)
-    (front, back) = (labels[2 * index], labels[2 * index + 1])
-    if front != back {
-      shells.get_or_insert(front / 2, []).push(Member { index, is_reversed: front % 2 == 1 })
-    } else if front == 2 * index {
+    front = labels[2 * index]
+    is_first = front / 2 == index
+    shell = if is_first { shells.size } else { shell_of[front / 2] }
+    proof positions_grow(shell_of, shell)
+    prove if is_first { positions(shell_of, shell) == [] } by {
+      prove positions(shell_of, shell).first() is none
+    }
+
+    if is_first { shells.push([]) }
+    shells[shell].push(Member { index, is_reversed: front % 2 == 1 })
+    shell_of.push(shell)
+  }
+
+  faults = one_sided_faults(labels, mesh.triangles)
+  proof if faults.is_empty() {
+    labels_give_shells(labels, shell_of, shells.size, mesh.triangles)
+  }
+
+  if not faults.is_empty() {
+    shells.retain(members => labels[2 * members[0].index + 1] != 2 * members[0].index)
+  }
+
+  Found { shells, faults, plan: proof_only(Plan { shell_of, is_reversed: reversals(labels) }) }
+}
+
+// A shell is one-sided if its first face's back has the same label as its front.
+fn one_sided_faults(labels: [Size], triangles: ProofOnly<List<Triangle>>) -> List<Fault> {
+  proved require labels.size == 2 * triangles.size
+  proved require every index in 0..triangles.size { is_labeled(labels, triangles, index) }
+
+  claim are_real(result, triangles)
+  claim if result.is_empty() { are_two_sided(labels) }
+
+  var faults = List<Fault>()
+  for index in 0..labels.size / 2 {
+    invariant are_real(faults, triangles)
+    invariant if faults.is_empty() {
+      every done in 0..index { labels[2 * done] != labels[2 * done + 1] }
+    }
+
+    prove is_labeled(labels, triangles, index)
+    if labels[2 * index + 1] == 2 * index {
       faults.push(Fault { triangle: index, problem: :one_sided })
     }
   }
 
-  Found { shells: shells.values(), faults }
+  faults
 }
 
 // Each face has two sides, which are numbered 2 * index for its front and one more for its back.

@@ -21,7 +21,8 @@ test "finds separate shells, and the faces that disagree with the first" (flips:
     })
   })
 
-  expect shells_of(triangles) == Found { shells: expected, faults: [] }
+  found = shells_of(triangles)
+  expect found.shells == expected and found.faults == []
 }
 
 test "a Möbius strip is one-sided" {

@@ -154,3 +154,27 @@ pub spec fn are_one_side(triangles: [Triangle], j: Int, k: Int) -> Bool {
     if labels.follow_sides(triangles) { labels.of(j) == labels.of(k) }
   }
 }
+
+// Two triangles have the same number just if they're in one shell.
+pub spec fn numbers_shells(shell_of: [Int], triangles: [Triangle]) -> Bool {
+  shell_of.size == triangles.size and every i in 0..triangles.size {
+    every j in 0..triangles.size {
+      (shell_of[i] == shell_of[j]) == in_one_shell(triangles, i, j)
+    }
+  }
+}
+
+// The positions of a shell's triangles, in order.
+pub spec fn positions(shell_of: [Int], shell: Int) -> [Int] {
+  opaque
+
+  claim every i: Int {
+    result.has(i) == (0 <= i < shell_of.size and shell_of[i] == shell)
+  }
+
+  claim every i in result { 0 <= i < shell_of.size and shell_of[i] == shell }
+
+  last = shell_of.last() else return []
+  earlier = positions(shell_of[..shell_of.size - 1], shell)
+  if last == shell { earlier + [shell_of.size - 1] } else { earlier }
+}
