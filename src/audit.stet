@@ -2,15 +2,20 @@
 import big { Integer }
 import ./edges { Edges }
 import ./faults { Fault, are_real, list_all_collisions }
-import ./geometry { Triangle }
+import ./geometry { Point, Triangle }
 import ./intersections
-import ./mass { Mass }
+import ./mass { Mass, cone, six_volume_of }
 import ./mesh { Mesh, weld }
 import ./nesting { Enclosure, Place }
 import ./overlap { collide }
 import ./pinches
-import ./shells { Member, Plan, are_shells_of }
-import ./surface { has_no_pinched_corner, is_closed }
+import ./shells { Member, Plan, are_members, are_shells_of, mends_shells }
+import ./surface {
+  along, are_neighbors, disagree, faces_consistently, has_edge, has_no_pinched_corner, is_closed,
+  is_run_both_ways, numbers_shells, positions, runs, shell_triangles,
+}
+
+part proofs/audit
 
 // Faults are in order of their triangles.
 pub type Verdict = empty | faulty(List<Fault>) | solid(Solid)
@@ -21,12 +26,38 @@ pub type Solid {
   pub readonly shells: List<Shell>,
   pub readonly mass: Mass,
   pub readonly flipped_count: Int,
+  pub readonly shell_of: ProofOnly<List<Int>>,
 }
   // The volume and the center of mass are those of the triangles that are written.
   claim @mass.is_of(@triangles)
+  // Each edge has two triangles, which run along it in opposite directions.
+  claim is_closed(@triangles) and faces_consistently(@triangles)
+  // A body's triangles face out of it, and a cavity's face into it.
+  claim describe_shells(@shells, @shell_of, @triangles)
+  claim @mass.six_volume.value() == bodies_less_cavities(@shells)
 
 // `six_volume` is positive, and ignores the shells inside this one.
 pub data Shell { first_triangle: Int, triangle_count: Int, six_volume: Integer, place: Place }
+
+spec fn Shell.signed_volume(self) -> Int {
+  if @place.is_cavity { -@six_volume.value() } else { @six_volume.value() }
+}
+
+spec fn describe_shells(shells: [Shell], shell_of: [Int], triangles: [Triangle]) -> Bool {
+  shell_of.size == triangles.size
+    and (every number in shell_of { 0 <= number < shells.size })
+    and every number, shell in shells {
+      positions(shell_of, number).first() == shell.first_triangle
+        and positions(shell_of, number).size == shell.triangle_count
+        and shell.six_volume.value() >= 0
+        and six_volume_of(shell_triangles(triangles, shell_of, number)) == shell.signed_volume()
+    }
+}
+
+spec fn bodies_less_cavities(shells: [Shell]) -> Int {
+  shells.filter(shell => not shell.place.is_cavity).sum(body => body.six_volume.value())
+    - shells.filter(shell => shell.place.is_cavity).sum(cavity => cavity.six_volume.value())
+}
 
 spec fn none_collide(triangles: [Triangle]) -> Bool {
   every i in 0..triangles.size {
@@ -49,6 +80,7 @@ pub fn examine(triangles: [Triangle]) -> Verdict {
   claim if result is :faulty(faults) { not faults.is_empty() and are_real(faults, triangles) }
   claim if result is :faulty(faults) { list_all_collisions(faults, triangles) }
   claim if result is :solid(solid) { only_flips(solid.triangles, triangles) }
+  claim if result is :solid(solid) { numbers_shells(solid.shell_of, triangles) }
 
   if triangles.is_empty() { return :empty }
 
@@ -101,35 +133,108 @@ fn intersection_faults(triangles: [Triangle]) -> List<Fault> {
 
 // A body's triangles face out of it, and a cavity's face into it, so cavities count as negative.
 fn face_outward(triangles: [Triangle], members: [List<Member>], plan: ProofOnly<Plan>) -> Solid {
-  proved require are_shells_of(members, plan, triangles)
+  proved require is_closed(triangles) and are_shells_of(members, plan, triangles)
 
-  claim only_flips(result.triangles, triangles)
+  claim only_flips(result.triangles, triangles) and result.shell_of == plan.shell_of
 
+  spec agreed = turned_by(triangles, plan.is_reversed)
   var enclosures = List<Enclosure>(), is_inside_out = List<Bool>()
-  for shell in members {
-    agreed = shell.map(member => triangles[member.index].flipped_if(member.is_reversed))
-    six_volume = mass.measure(agreed).six_volume
-    is_inside_out.push(six_volume.negative)
-    enclosures.push(Enclosure { triangles: agreed, six_volume: six_volume.abs() })
+  for done, shell in members {
+    invariant enclosures.size == done and is_inside_out.size == done
+    invariant every i in 0..done {
+      encloses(enclosures[i], is_inside_out[i], shell_triangles(agreed, plan.shell_of, i))
+    }
+
+    faces = agreeing(triangles, shell, plan, proof_only(done))
+    six_volume = mass.measure(faces).six_volume
+    is_inside_out.push(six_volume.sign() < 0)
+    enclosures.push(Enclosure { triangles: faces, six_volume: six_volume.abs() })
   }
 
-  var flips = List.filled(triangles.size, false), summaries = List<Shell>()
-  for i, place in nesting.arrange(enclosures) {
-    reverses_shell = is_inside_out[i] != place.is_cavity
-    for member in members[i] { flips[member.index] = member.is_reversed != reverses_shell }
-    summaries.push(Shell {
-      first_triangle: members[i][0].index,
-      triangle_count: members[i].size,
-      six_volume: enclosures[i].six_volume,
-      place,
-    })
-  }
+  places = nesting.arrange(enclosures)
+  reverses = List.filled_by(members.size, i => is_inside_out[i] != places[i].is_cavity)
+  summaries = List.filled_by(members.size, i => Shell {
+    first_triangle: members[i][0].index,
+    triangle_count: members[i].size,
+    six_volume: enclosures[i].six_volume,
+    place: places[i],
+  })
 
+  flips = choose_flips(triangles.size, members, plan, reverses)
   turned = List.filled_by(triangles.size, i => triangles[i].flipped_if(flips[i]))
+  proof {
+    prove turned == turned_by(triangles, flips)
+    flips_keep_closed(turned, triangles)
+    prove every p: Point {
+      every q: Point { is_run_both_ways(turned, p, q) }
+    } by {
+      plan_makes_agree(triangles, flips, plan, reverses, p, q)
+    }
+
+    prove every i, shell in summaries {
+      shell_volume(turned, plan.shell_of, i) == shell.signed_volume()
+    } by {
+      plan_faces_shell_out(triangles, flips, plan, reverses, i)
+    }
+
+    cavities_are_subtracted(turned, plan.shell_of, summaries)
+  }
+
   Solid {
     mass: mass.measure(turned),
     triangles: turned,
     shells: summaries,
     flipped_count: flips.count(flip => flip),
+    shell_of: proof_only(plan.shell_of),
   }
+}
+
+// Returns a shell's triangles, all facing as its first one does.
+fn agreeing(
+  triangles: [Triangle],
+  members: [Member],
+  plan: ProofOnly<Plan>,
+  shell: ProofOnly<Int>,
+) -> List<Triangle> {
+  proved require plan.shell_of.size == triangles.size and are_members(members, shell, plan)
+
+  claim result == shell_triangles(turned_by(triangles, plan.is_reversed), plan.shell_of, shell)
+
+  members.map(member => triangles[member.index].flipped_if(member.is_reversed))
+}
+
+// Says which triangles to turn over, given the shells that have to be reversed as a whole.
+fn choose_flips(
+  count: Size,
+  members: [List<Member>],
+  plan: ProofOnly<Plan>,
+  reverses: [Bool],
+) -> List<Bool> {
+  proved require shells.lists_members(members, plan), reverses.size == members.size
+  proved require plan.shell_of.size == count and plan.is_reversed.size == count
+
+  claim follows_plan(result, plan, reverses)
+
+  var flips = List.filled(count, false)
+  for shell, its_members in members {
+    invariant flips.size == count
+    invariant every i in 0..count {
+      if plan.shell_of[i] < shell {
+        flips[i] == (plan.is_reversed[i] != reverses[plan.shell_of[i]])
+      }
+    }
+
+    for done, member in its_members {
+      invariant flips.size == count
+      invariant every i in 0..count {
+        if plan.shell_of[i] < shell or positions(plan.shell_of, shell)[..done].has(i) {
+          flips[i] == (plan.is_reversed[i] != reverses[plan.shell_of[i]])
+        }
+      }
+
+      flips[member.index] = member.is_reversed != reverses[shell]
+    }
+  }
+
+  flips
 }

@@ -14,8 +14,11 @@ pub spec fn cone(t: Triangle) -> Int {
     + t.a.z * (t.b.x * t.c.y - t.b.y * t.c.x)
 }
 
+// It's positive for a closed surface that faces outward, and negative for one that faces inward.
+pub spec fn six_volume_of(triangles: [Triangle]) -> Int { triangles.sum(t => cone(t)) }
+
 pub spec fn Mass.is_of(self, triangles: [Triangle]) -> Bool {
-  @six_volume.value() == triangles.sum(t => cone(t))
+  @six_volume.value() == six_volume_of(triangles)
     and @moment.x.value() == triangles.sum(t => (t.a.x + t.b.x + t.c.x) * cone(t))
     and @moment.y.value() == triangles.sum(t => (t.a.y + t.b.y + t.c.y) * cone(t))
     and @moment.z.value() == triangles.sum(t => (t.a.z + t.b.z + t.c.z) * cone(t))

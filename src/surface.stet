@@ -19,6 +19,7 @@ pub spec fn along(triangles: [Triangle], p: Point, q: Point) -> [Int] {
     result.has(i) == (0 <= i < triangles.size and has_edge(triangles[i], p, q))
   }
 
+  claim every i in result { 0 <= i < triangles.size and has_edge(triangles[i], p, q) }
   claim every k in 0..result.size {
     every j in 0..k { result[j] < result[k] }
   }
@@ -177,4 +178,30 @@ pub spec fn positions(shell_of: [Int], shell: Int) -> [Int] {
   last = shell_of.last() else return []
   earlier = positions(shell_of[..shell_of.size - 1], shell)
   if last == shell { earlier + [shell_of.size - 1] } else { earlier }
+}
+
+pub spec fn shell_triangles(triangles: [Triangle], shell_of: [Int], shell: Int) -> [Triangle] {
+  opaque
+
+  claim if triangles.size == shell_of.size {
+    result.size == positions(shell_of, shell).size
+      and every k, i in positions(shell_of, shell) { result[k] == triangles[i] }
+  }
+
+  (some(last), some(its_shell)) = (triangles.last(), shell_of.last()) else return []
+  earlier = shell_triangles(triangles[..triangles.size - 1], shell_of[..shell_of.size - 1], shell)
+  if its_shell == shell { earlier + [last] } else { earlier }
+}
+
+// If the edge has two triangles, then one runs along it each way.
+pub spec fn is_run_both_ways(triangles: [Triangle], p: Point, q: Point) -> Bool {
+  [i, j] = along(triangles, p, q) else return true
+  (some(s), some(t)) = (triangles.get(i), triangles.get(j)) else return false
+  (runs(s, p, q) and runs(t, q, p)) or (runs(s, q, p) and runs(t, p, q))
+}
+
+pub spec fn faces_consistently(triangles: [Triangle]) -> Bool {
+  every p: Point {
+    every q: Point { is_run_both_ways(triangles, p, q) }
+  }
 }
