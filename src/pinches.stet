@@ -17,12 +17,13 @@ pub fn find_faults(mesh: Mesh, edges: Edges) -> List<Fault> {
   claim if result.is_empty() { has_no_pinched_corner(mesh.triangles) }
   claim are_real(result, mesh.triangles)
 
-  fans = join_fans(mesh, edges)
-  firsts = first_faces(mesh, fans)
+  var fans = join_fans(mesh, edges)
+  spec joined = fans
+  firsts = first_faces(mesh, edit fans)
   prove every corner, faces in firsts {
     stand_for_fans(faces, mesh.triangles, mesh.points[corner])
   } by {
-    leaders_stand_for_fans(faces, fans, mesh, edges, corner)
+    leaders_stand_for_fans(faces, joined, mesh, edges, corner)
   }
 
   var faults = List<Fault>()
@@ -110,23 +111,24 @@ fn link(edit fans: UnionFind, mesh: Mesh, a: Size, b: Size) {
 }
 
 // For each point, returns the first face of each of its fans.
-fn first_faces(mesh: Mesh, fans: UnionFind) -> List<List<Int>> {
+fn first_faces(mesh: Mesh, edit fans: UnionFind) -> List<List<Int>> {
   claim result.size == mesh.points.size
-  claim every corner, faces in result { are_leaders(faces, fans, mesh, corner, mesh.faces.size) }
+  claim every corner, faces in result {
+    are_leaders(faces, old fans, mesh, corner, mesh.faces.size)
+  }
 
-  labels = fans.labels(3 * mesh.faces.size)
   var firsts = List.filled(mesh.points.size, List<Int>())
   for index, face in mesh.faces {
-    invariant firsts.size == mesh.points.size
-    invariant every corner, faces in firsts { are_leaders(faces, fans, mesh, corner, index) }
+    invariant firsts.size == mesh.points.size and fans.has_same_roots(old fans)
+    invariant every corner, faces in firsts { are_leaders(faces, old fans, mesh, corner, index) }
 
     if face.is_collapsed() { continue }
     for slot, corner in face.corners() {
-      invariant firsts.size == mesh.points.size
+      invariant firsts.size == mesh.points.size and fans.has_same_roots(old fans)
       invariant every other, faces in firsts {
         are_leaders(
           faces,
-          fans,
+          old fans,
           mesh,
           other,
           index + Int(face.has(other) and tip_of(mesh, index, other) < 3 * index + slot),
@@ -134,7 +136,7 @@ fn first_faces(mesh: Mesh, fans: UnionFind) -> List<List<Int>> {
       }
 
       here = tip(mesh, index, corner)
-      if labels[here] == here { firsts[corner].push(index) }
+      if fans.find(here) == here { firsts[corner].push(index) }
     }
   }
 
