@@ -35,6 +35,8 @@ pub type Solid {
   // A body's triangles face out of it, and a cavity's face into it.
   claim describe_shells(@shells, @shell_of, @triangles)
   claim @mass.six_volume.value() == bodies_less_cavities(@shells)
+  // Every volume is positive. This one holds because it's checked, by `check_volumes`.
+  claim @mass.six_volume.value() > 0 and every shell in @shells { shell.six_volume.value() > 0 }
 
 // `six_volume` is positive, and ignores the shells inside this one.
 pub data Shell { first_triangle: Int, triangle_count: Int, six_volume: Integer, place: Place }
@@ -72,6 +74,7 @@ spec fn only_flips(turned: [Triangle], triangles: [Triangle]) -> Bool {
 }
 
 pub fn examine(triangles: [Triangle]) -> Verdict {
+  claim (result is :empty) == triangles.is_empty()
   claim if result is :solid(_) { is_closed(triangles) and has_no_pinched_corner(triangles) }
   claim if result is :solid(_) {
     triangles.all(t => t.spans_plane()) and none_collide(triangles)
@@ -180,12 +183,24 @@ fn face_outward(triangles: [Triangle], members: [List<Member>], plan: ProofOnly<
     cavities_are_subtracted(turned, plan.shell_of, summaries)
   }
 
+  total = mass.measure(turned)
+  check_volumes(total, summaries)
   Solid {
-    mass: mass.measure(turned),
+    mass: total,
     triangles: turned,
     shells: summaries,
     flipped_count: flips.count(flip => flip),
     shell_of: proof_only(plan.shell_of),
+  }
+}
+
+// That a surface without faults encloses some space, and that a body is larger than its cavities,
+// is topology that isn't proved here. If either failed, no volume would be better than a wrong one.
+fn check_volumes(total: Mass, summaries: [Shell]) {
+  claim total.six_volume.value() > 0 and every shell in summaries { shell.six_volume.value() > 0 }
+
+  if total.six_volume.sign() <= 0 or summaries.any(shell => shell.six_volume.sign() <= 0) {
+    panic("a model without faults has a positive volume, and so has each of its shells")
   }
 }
 

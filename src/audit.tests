@@ -1,4 +1,6 @@
 import random
+import sim
+import tasks
 import ./geometry { point }
 import ./shapes
 
@@ -67,4 +69,16 @@ test "a projective plane is closed, but one-sided" {
 
   expect faults_of(triangles).filter(fault => fault.problem is not :intersects(_))
     == [Fault { triangle: 0, problem: :one_sided }]
+}
+
+test "a volume that isn't positive is never given" {
+  solid = solid_of(shapes.cube(0, 1))
+  bad = Integer.from_int(each(0, -1))
+  (total, summaries) = each(
+    (Mass { ..solid.mass, six_volume: bad }, solid.shells),
+    (solid.mass, solid.shells.map(shell => Shell { ..shell, six_volume: bad })),
+  )
+
+  sim.allow_panics(1)
+  expect tasks.isolated(() => check_volumes(total, summaries)) fails
 }

@@ -6,6 +6,7 @@ pub type Fraction { numerator: Integer, denominator: Integer }
 
 pub fn Fraction.new(numerator: Integer, denominator: Integer) -> Fraction {
   require denominator.sign() > 0
+  proved require denominator.value() > 0
 
   common = numerator.magnitude.gcd(denominator.magnitude).to_integer()
   Fraction { numerator: divide(numerator, common), denominator: divide(denominator, common) }

@@ -59,6 +59,8 @@ fn volume(six_volume: Integer) -> Fraction { Fraction(six_volume, Integer.from_i
 
 // Returns the lines that give a solid's volume and center of mass.
 pub fn measurements(mass: Mass) -> List<Text> {
+  proved require mass.six_volume.value() > 0
+
   total = volume(mass.six_volume)
   about_total = if total.is_whole() { "" } else { ", about {total.rounded_text()}" }
 
