@@ -66,6 +66,19 @@ pub spec fn Tree.holds(self, entry: Entry) -> Bool {
   }
 }
 
+pub spec fn Tree.entries(self) -> [Entry] {
+  claim every entry: Entry { result.has(entry) == @holds(entry) }
+
+  match self {
+    :leaf(entries) => entries
+    :branch(_, left, right) => left.entries() + right.entries()
+  }
+}
+
+pub spec fn ids_touching(entries: [Entry], target: Bounds) -> [Int] {
+  entries.filter(entry => entry.bounds.touches(target)).map(entry => entry.id)
+}
+
 // Each branch's box covers all that's below it.
 pub spec fn Tree.is_sound(self) -> Bool {
   :branch(bounds, left, right) = self else return true
@@ -78,6 +91,7 @@ pub spec fn Tree.is_sound(self) -> Bool {
 pub fn Tree.new(take entries: List<Entry>) -> Tree {
   claim result.is_sound()
   claim every entry: Entry { result.holds(entry) == (old entries).has(entry) }
+  claim is_permutation(result.entries(), old entries)
 
   if entries.size <= max_leaf_size { return :leaf(entries) }
   (axis, cut) = choose_cut(entries) else return :leaf(entries)
@@ -90,6 +104,8 @@ fn divide(take entries: List<Entry>, axis: Axis, cut: Int) -> (List<Entry>, List
   claim every entry: Entry {
     (result.0.has(entry) or result.1.has(entry)) == (old entries).has(entry)
   }
+
+  claim is_permutation(result.0 + result.1, old entries)
 
   lower = entries.filter(entry => entry.bounds.middle().along(axis) <= cut)
   upper = entries.filter(entry => entry.bounds.middle().along(axis) > cut)
@@ -128,6 +144,8 @@ pub fn Tree.touching(self, target: Bounds) -> List<Int> {
     }
   }
 
+  claim if @is_sound() { result == ids_touching(@entries(), target) }
+
   var ids = List<Int>()
   @collect(target, edit ids)
   ids
@@ -143,6 +161,8 @@ fn Tree.collect(self, target: Bounds, edit ids: List<Int>) {
       if @holds(entry) and entry.bounds.touches(target) { ids.has(entry.id) }
     }
   }
+
+  claim if @is_sound() { ids == old ids + ids_touching(@entries(), target) }
 
   match self {
     :leaf(entries) => for entry in entries {

@@ -29,16 +29,30 @@ pub fn find(triangles: [Triangle]) -> List<List<Int>> {
   parallel.filled_by(triangles.size, i => later_clashes(triangles, tree, i))
 }
 
-spec fn indexes(tree: Tree, triangles: [Triangle]) -> Bool {
+pub spec fn entries_of(triangles: [Triangle]) -> [Entry] {
+  opaque
+
+  claim result.size == triangles.size
+  claim every id, entry in result { entry.id == id and entry.bounds == Bounds.of(triangles[id]) }
+
+  range_list(0, triangles.size).map(id => Entry { id, bounds: Bounds.of(triangles[id]) })
+}
+
+pub spec fn indexes(tree: Tree, triangles: [Triangle]) -> Bool {
   tree.is_sound()
-    and every id in 0..triangles.size { tree.holds(Entry { id, bounds: Bounds.of(triangles[id]) }) }
+    and (every id in 0..triangles.size {
+      tree.holds(Entry { id, bounds: Bounds.of(triangles[id]) })
+    })
+    and is_permutation(tree.entries(), entries_of(triangles))
 }
 
 // Returns a tree whose ids are positions in `triangles`.
 pub fn tree_of(triangles: [Triangle]) -> Tree {
   claim indexes(result, triangles)
 
-  Tree.new(List.filled_by(triangles.size, id => Entry { id, bounds: Bounds.of(triangles[id]) }))
+  entries = List.filled_by(triangles.size, id => Entry { id, bounds: Bounds.of(triangles[id]) })
+  prove entries == entries_of(triangles)
+  Tree.new(entries)
 }
 
 fn later_clashes(triangles: [Triangle], tree: Tree, i: Int) -> List<Int> {

@@ -2,8 +2,9 @@
 // themselves. Then a shell is wholly inside another or wholly outside, and any one corner tells.
 import big { Integer }
 import ./boxes { Bounds, Entry, Tree }
-import ./geometry { Point, Sign, Triangle, point, turn }
+import ./geometry { Triangle }
 import ./intersections
+import ./rays { is_inside }
 
 // The triangles may face any way. `six_volume` is positive, and ignores what's inside.
 pub data Enclosure { triangles: List<Triangle>, six_volume: Integer }
@@ -53,39 +54,4 @@ fn find_parents(shells: [Enclosure], smallest_first: [Int]) -> List<Int?> {
   }
 
   parents
-}
-
-// A point is inside a shell if a ray from it crosses the shell an odd number of times.
-fn is_inside(start: Point, triangles: [Triangle], tree: Tree) -> Bool {
-  ray = Bounds { low: start, high: point(Int.max_value(), start.y, start.z) }
-  tree.touching(ray).count(id => ray_crosses(start, triangles[id])) % 2 == 1
-}
-
-// The ray runs toward +x, from a start that isn't on the triangle.
-fn ray_crosses(start: Point, triangle: Triangle) -> Bool {
-  Triangle { a, b, c } = triangle
-  facing = turn(a, b, c, :x)
-  facing != 0
-    and triangle.side_of(start) == -facing
-    and [(a, b), (b, c), (c, a)].all(((from, to)) => nudged_turn(from, to, start) == facing)
-}
-
-// Like `turn` along x, but as if p were moved toward +y by an amount too small to matter, and
-// toward
-// +z by far less than that. So the ray never hits an edge or a corner, where it could count twice.
-fn nudged_turn(from: Point, to: Point, p: Point) -> Sign {
-  // An edge that isn't seen end-on always has the ray on one side of it.
-  claim (result == 0) == (from.y == to.y and from.z == to.z)
-
-  sign = turn(from, to, p, :x)
-  if sign != 0 { return sign }
-  if from.z != to.z {
-    return if from.z > to.z { 1 } else { -1 }
-  }
-
-  if from.y != to.y {
-    return if to.y > from.y { 1 } else { -1 }
-  }
-
-  0
 }

@@ -26,7 +26,7 @@ proof fn spans_overlap(s: Triangle, t: Triangle, m: Meeting, axis: Axis) {
   mean_is_within(t, m.v, axis, second.low.along(axis), second.high.along(axis))
 }
 
-proof fn mean_is_within(t: Triangle, w: Weights, axis: Axis, low: Int, high: Int) {
+pub proof fn mean_is_within(t: Triangle, w: Weights, axis: Axis, low: Int, high: Int) {
   require w.are_inside(), low <= t.a.along(axis) <= high
   require low <= t.b.along(axis) <= high, low <= t.c.along(axis) <= high
 
