@@ -12,7 +12,7 @@ import ./pinches
 import ./shells { Member, Plan, are_members, are_shells_of, mends_shells }
 import ./surface {
   along, are_neighbors, disagree, faces_consistently, has_edge, has_no_pinched_corner, is_closed,
-  is_run_both_ways, numbers_shells, positions, runs, shell_triangles,
+  is_run_both_ways, numbers_shells, only_flips, positions, runs, shell_triangles,
 }
 
 part proofs/audit
@@ -27,6 +27,7 @@ pub type Solid {
   pub readonly mass: Mass,
   pub readonly flipped_count: Int,
   pub readonly shell_of: ProofOnly<List<Int>>,
+  enclosures: ProofOnly<List<Enclosure>>,
 }
   // The volume and the center of mass are those of the triangles that are written.
   claim @mass.is_of(@triangles)
@@ -35,6 +36,9 @@ pub type Solid {
   // A body's triangles face out of it, and a cavity's face into it.
   claim describe_shells(@shells, @shell_of, @triangles)
   claim @mass.six_volume.value() == bodies_less_cavities(@shells)
+  // A shell is a cavity just if the smallest shell around it is a body.
+  claim stand_for_shells(@enclosures, @shells, @shell_of, @triangles)
+  claim nesting.are_places_of(@shells.map(shell => shell.place), @enclosures)
   // Every volume is positive. This one holds because it's checked, by `check_volumes`.
   claim @mass.six_volume.value() > 0 and every shell in @shells { shell.six_volume.value() > 0 }
 
@@ -56,6 +60,19 @@ spec fn describe_shells(shells: [Shell], shell_of: [Int], triangles: [Triangle])
     }
 }
 
+// Each enclosure has its shell's triangles, though they may face the other way.
+spec fn stand_for_shells(
+  enclosures: [Enclosure],
+  shells: [Shell],
+  shell_of: [Int],
+  triangles: [Triangle],
+) -> Bool {
+  enclosures.size == shells.size and every number, enclosure in enclosures {
+    enclosure.six_volume.value() == shells[number].six_volume.value()
+      and only_flips(shell_triangles(triangles, shell_of, number), enclosure.triangles)
+  }
+}
+
 spec fn bodies_less_cavities(shells: [Shell]) -> Int {
   shells.filter(shell => not shell.place.is_cavity).sum(body => body.six_volume.value())
     - shells.filter(shell => shell.place.is_cavity).sum(cavity => cavity.six_volume.value())
@@ -64,12 +81,6 @@ spec fn bodies_less_cavities(shells: [Shell]) -> Int {
 spec fn none_collide(triangles: [Triangle]) -> Bool {
   every i in 0..triangles.size {
     every j in i + 1..triangles.size { not collide(triangles[i], triangles[j]) }
-  }
-}
-
-spec fn only_flips(turned: [Triangle], triangles: [Triangle]) -> Bool {
-  turned.size == triangles.size and every i in 0..turned.size {
-    turned[i] == triangles[i] or turned[i] == triangles[i].flipped()
   }
 }
 
@@ -180,6 +191,16 @@ fn face_outward(triangles: [Triangle], members: [List<Member>], plan: ProofOnly<
       plan_faces_shell_out(triangles, flips, plan, reverses, i)
     }
 
+    prove every i in 0..members.size {
+      only_flips(
+        shell_triangles(turned, plan.shell_of, i),
+        shell_triangles(agreed, plan.shell_of, i),
+      )
+    } by {
+      shell_only_flips(turned, agreed, plan.shell_of, i)
+    }
+
+    prove summaries.map(shell => shell.place) == places
     cavities_are_subtracted(turned, plan.shell_of, summaries)
   }
 
@@ -191,6 +212,7 @@ fn face_outward(triangles: [Triangle], members: [List<Member>], plan: ProofOnly<
     shells: summaries,
     flipped_count: flips.count(flip => flip),
     shell_of: proof_only(plan.shell_of),
+    enclosures: proof_only(enclosures),
   }
 }
 

@@ -37,7 +37,7 @@ pub fn Bounds.touches(self, other: Bounds) -> Bool {
     and other.low.z <= @high.z
 }
 
-spec fn Bounds.covers(self, other: Bounds) -> Bool {
+pub spec fn Bounds.covers(self, other: Bounds) -> Bool {
   @low.x <= other.low.x
     and other.high.x <= @high.x
     and @low.y <= other.low.y

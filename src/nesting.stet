@@ -2,9 +2,11 @@
 // themselves. Then a shell is wholly inside another or wholly outside, and any one corner tells.
 import big { Integer }
 import ./boxes { Bounds, Entry, Tree }
-import ./geometry { Triangle }
+import ./geometry { Point, Triangle }
 import ./intersections
-import ./rays { is_inside }
+import ./rays { crossed_box_is_on_ray, crosses, is_crossed_oddly, is_inside, ray_from, surrounds }
+
+part proofs/nesting
 
 // The triangles may face any way. `six_volume` is positive, and ignores what's inside.
 pub data Enclosure { triangles: List<Triangle>, six_volume: Integer }
@@ -12,16 +14,69 @@ pub data Enclosure { triangles: List<Triangle>, six_volume: Integer }
 // The parent is the smallest shell around this one.
 pub data Place { parent: Int?, is_cavity: Bool }
 
+pub spec fn is_around(shells: [Enclosure], outer: Int, inner: Int) -> Bool {
+  opaque
+
+  shells.get(outer) is some(around)
+    and shells.get(inner) is some(within)
+    and within.triangles.first() is some(first)
+    and surrounds(around.triangles, first.a)
+}
+
+pub spec fn size_of(shells: [Enclosure], shell: Int) -> Int {
+  if shells.get(shell) is some(enclosure) { enclosure.six_volume.value() } else { 0 }
+}
+
+// A parent is another shell that's around this one and no smaller. If any larger shell is around
+// this one, then there is a parent, and it's no larger than that.
+pub spec fn is_parent(parent: Int?, shells: [Enclosure], inner: Int) -> Bool {
+  (if parent is some(outer) {
+    outer != inner
+      and is_around(shells, outer, inner)
+      and size_of(shells, outer) >= size_of(shells, inner)
+  } else {
+    true
+  })
+    and every outer in 0..shells.size {
+      if is_around(shells, outer, inner) and size_of(shells, outer) > size_of(shells, inner) {
+        parent is some(nearest) and size_of(shells, nearest) <= size_of(shells, outer)
+      }
+    }
+}
+
+// A shell in a body is a cavity, and a shell in a cavity or in nothing is a body.
+pub spec fn alternates(place: Place, places: [Place]) -> Bool {
+  parent = place.parent else return not place.is_cavity
+  places.get(parent) is some(around) and place.is_cavity == not around.is_cavity
+}
+
+pub spec fn are_places_of(places: [Place], shells: [Enclosure]) -> Bool {
+  places.size == shells.size and every shell, place in places {
+    is_parent(place.parent, shells, shell) and alternates(place, places)
+  }
+}
+
 pub fn arrange(shells: [Enclosure]) -> List<Place> {
-  claim result.size == shells.size
+  claim are_places_of(result, shells)
 
-  var smallest_first = List.filled_by(shells.size, i => i)
-  smallest_first.sort_with((i, j) => shells[i].six_volume.compare(shells[j].six_volume) < 0)
+  smallest_first = by_size(shells)
   parents = find_parents(shells, smallest_first)
+  prove every shell in 0..shells.size { is_parent(parents[shell], shells, shell) } by {
+    parent_is_smallest(shells, smallest_first, parents, shell)
+  }
 
-  // A shell in a body is a cavity, and a shell in a cavity is a body again.
   var places = List.filled(shells.size, Place { parent: none, is_cavity: false })
-  for shell in reverse smallest_first {
+  for k, shell in reverse smallest_first {
+    invariant places.size == shells.size
+    invariant every j in 0..k {
+      places[smallest_first[j]] == Place { parent: none, is_cavity: false }
+    }
+
+    invariant every j in k..shells.size {
+      places[smallest_first[j]].parent == parents[smallest_first[j]]
+        and alternates(places[smallest_first[j]], places)
+    }
+
     if parents[shell] is some(parent) {
       places[shell] = Place { parent, is_cavity: not places[parent].is_cavity }
     }
@@ -30,28 +85,124 @@ pub fn arrange(shells: [Enclosure]) -> List<Place> {
   places
 }
 
+fn by_size(shells: [Enclosure]) -> List<Int> {
+  claim result.size == shells.size and is_order(result) and is_smallest_first(result, shells)
+
+  var order = List.filled_by(shells.size, i => i)
+  spec numbers = order
+  order.sort_with((i, j) => shells[i].six_volume.compare(shells[j].six_volume) < 0)
+  proof shuffled_range_is_order(order, numbers)
+  order
+}
+
 // Each shell in turn adopts the smaller ones that are inside it and have no parent yet.
 fn find_parents(shells: [Enclosure], smallest_first: [Int]) -> List<Int?> {
-  probes = shells.map(shell => shell.triangles[0].a)
-  probe_tree =
-    Tree.new(List.filled_by(probes.size, id => Entry { id, bounds: Bounds.at(probes[id]) }))
+  proved require smallest_first.size == shells.size and is_order(smallest_first)
+
+  claim are_adopted(result, shells, smallest_first, shells.size)
+
+  probe_tree = tree_of_probes(shells)
   var parents = List<Int?>(), is_orphan = List.filled(shells.size, false)
   parents.grow_to(shells.size, none)
-  for outer in smallest_first {
-    triangles = shells[outer].triangles
-    var bounds = Bounds.at(probes[outer])
-    for triangle in triangles { bounds = bounds.joined(Bounds.of(triangle)) }
-    candidates = probe_tree.touching(bounds).filter(inner => is_orphan[inner])
-    is_orphan[outer] = true
-    if candidates.is_empty() { continue }
+  for done, outer in smallest_first {
+    invariant is_orphan.size == shells.size and are_adopted(parents, shells, smallest_first, done)
+    invariant every k, shell in smallest_first {
+      is_orphan[shell] == (k < done and parents[shell] is none)
+    }
 
-    tree = intersections.tree_of(triangles)
-    for inner in candidates {
-      if not is_inside(probes[inner], triangles, tree) { continue }
+    spec earlier_parents = parents
+    spec earlier_orphans = is_orphan
+    adopted = orphans_inside(shells, outer, probe_tree, is_orphan)
+    for count, inner in adopted {
+      invariant parents.size == shells.size and is_orphan.size == shells.size
+      invariant every shell in 0..shells.size {
+        if adopted[..count].has(shell) {
+          parents[shell] == outer and not is_orphan[shell]
+        } else {
+          parents[shell] == earlier_parents[shell] and is_orphan[shell] == earlier_orphans[shell]
+        }
+      }
+
       parents[inner] = outer
       is_orphan[inner] = false
     }
+
+    is_orphan[outer] = true
   }
 
   parents
+}
+
+// A shell's probe is its first corner.
+fn tree_of_probes(shells: [Enclosure]) -> Tree {
+  claim has_probes(result, shells)
+
+  Tree.new(List.filled_by(shells.size, id => Entry {
+    id,
+    bounds: Bounds.at(shells[id].triangles[0].a),
+  }))
+}
+
+fn orphans_inside(
+  shells: [Enclosure],
+  outer: Int,
+  probe_tree: Tree,
+  is_orphan: [Bool],
+) -> List<Int> {
+  proved require has_probes(probe_tree, shells), is_orphan.size == shells.size
+
+  claim every inner: Int {
+    result.has(inner) == (is_orphan.get(inner) == true and is_around(shells, outer, inner))
+  }
+
+  triangles = shells[outer].triangles
+  bounds = box_of(triangles)
+  nearby = probe_tree.touching(bounds)
+  prove every inner: Int {
+    is_around(shells, outer, inner)
+      == (nearby.has(inner)
+        and shells.get(inner) is some(shell)
+        and shell.triangles.first() is some(first)
+        and is_crossed_oddly(triangles, first.a))
+  } by {
+    search_finds_probe(probe_tree, shells, bounds, inner)
+    unfold is_around(shells, outer, inner)
+    if shells.get(inner) is some(shell) and shell.triangles.first() is some(first) {
+      ray_stays_in_box(triangles, bounds, first.a)
+    }
+  }
+
+  candidates = nearby.filter(inner => is_orphan[inner])
+  prove every inner: Int {
+    candidates.has(inner) == (nearby.has(inner) and is_orphan.get(inner) == true)
+  }
+
+  if candidates.is_empty() { return [] }
+
+  tree = intersections.tree_of(triangles)
+  found = candidates.filter(inner => is_inside(shells[inner].triangles[0].a, triangles, tree))
+  prove every inner in candidates {
+    0 <= inner < shells.size and shells[inner].triangles.size > 0
+  }
+
+  prove found == candidates.filter(inner => is_around(shells, outer, inner))
+  prove every inner: Int {
+    found.has(inner) == (candidates.has(inner) and is_around(shells, outer, inner))
+  }
+
+  found
+}
+
+fn box_of(triangles: [Triangle]) -> Bounds {
+  claim is_box_of(result, triangles)
+
+  var bounds = Bounds.of(triangles[0])
+  for done, triangle in triangles {
+    invariant every t in triangles[..done] { bounds.covers(Bounds.of(t)) }
+    invariant any t in triangles { Bounds.of(t).low.x == bounds.low.x }
+
+    bounds = bounds.joined(Bounds.of(triangle))
+  }
+
+  bounds
 }

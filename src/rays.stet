@@ -4,6 +4,7 @@ import ./boxes { Bounds, Entry, Tree }
 import ./geometry { Point, Sign, Triangle, determinant, normal_x, point, sign_of, turn }
 import ./intersections { entries_of, indexes }
 import ./overlap { Weights }
+import ./surface { only_flips }
 
 part proofs/rays
 
@@ -30,6 +31,12 @@ pub spec fn crosses(start: Point, t: Triangle) -> Bool {
 
 pub spec fn is_crossed_oddly(triangles: [Triangle], start: Point) -> Bool {
   triangles.count(t => crosses(start, t)) % 2 == 1
+}
+
+// The second test only leaves out points beyond the shell's low end. The first would too, if the
+// shell is closed, but that isn't proved.
+pub spec fn surrounds(triangles: [Triangle], p: Point) -> Bool {
+  is_crossed_oddly(triangles, p) and any t in triangles { min(t.a.x, min(t.b.x, t.c.x)) <= p.x }
 }
 
 // The weights give a point that's level with `start` in y and z, and beyond it in x.
@@ -62,17 +69,17 @@ pub proof fn crossings_are_real(start: Point, t: Triangle) {
   }
 }
 
-// It makes no difference which way a triangle faces.
-pub proof fn facing_is_ignored(start: Point, t: Triangle) {
-  claim crosses(start, t.flipped()) == crosses(start, t)
+// It makes no difference which way a shell's triangles face.
+pub proof fn facing_is_ignored(turned: [Triangle], triangles: [Triangle], p: Point) {
+  require only_flips(turned, triangles)
 
-  reversal_changes_side(t.a, t.b, start)
-  reversal_changes_side(t.b, t.c, start)
-  reversal_changes_side(t.c, t.a, start)
-  prove normal_x(t.a, t.c, t.b) == -normal_x(t.a, t.b, t.c)
-  prove determinant(t.a, t.c, t.b, start) == -determinant(t.a, t.b, t.c, start)
-  unfold crosses(start, t)
-  unfold crosses(start, t.flipped())
+  claim surrounds(turned, p) == surrounds(triangles, p)
+
+  prove every i, t in triangles { crosses(p, turned[i]) == crosses(p, t) } by {
+    flip_keeps_crossing(p, t)
+  }
+
+  prove turned.map(t => crosses(p, t)) == triangles.map(t => crosses(p, t))
 }
 
 // A point is inside a shell if a ray from it crosses the shell an odd number of times.

@@ -205,3 +205,9 @@ pub spec fn faces_consistently(triangles: [Triangle]) -> Bool {
     every q: Point { is_run_both_ways(triangles, p, q) }
   }
 }
+
+pub spec fn only_flips(turned: [Triangle], triangles: [Triangle]) -> Bool {
+  turned.size == triangles.size and every i in 0..turned.size {
+    turned[i] == triangles[i] or turned[i] == triangles[i].flipped()
+  }
+}

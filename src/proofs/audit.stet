@@ -192,3 +192,12 @@ proof fn plan_faces_shell_out(
     reverses[shell],
   )
 }
+
+proof fn shell_only_flips(turned: [Triangle], triangles: [Triangle], shell_of: [Int], shell: Int) {
+  require only_flips(turned, triangles), shell_of.size == triangles.size
+
+  claim only_flips(
+    shell_triangles(turned, shell_of, shell),
+    shell_triangles(triangles, shell_of, shell),
+  )
+}

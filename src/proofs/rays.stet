@@ -107,3 +107,15 @@ proof fn tree_has_crossings(tree: Tree, triangles: [Triangle], start: Point, nea
   prove all.map(entry => crosses_at(start, triangles, entry.id))
     == triangles.map(t => crosses(start, t))
 }
+
+proof fn flip_keeps_crossing(start: Point, t: Triangle) {
+  claim crosses(start, t.flipped()) == crosses(start, t)
+
+  reversal_changes_side(t.a, t.b, start)
+  reversal_changes_side(t.b, t.c, start)
+  reversal_changes_side(t.c, t.a, start)
+  prove normal_x(t.a, t.c, t.b) == -normal_x(t.a, t.b, t.c)
+  prove determinant(t.a, t.c, t.b, start) == -determinant(t.a, t.b, t.c, start)
+  unfold crosses(start, t)
+  unfold crosses(start, t.flipped())
+}
