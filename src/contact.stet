@@ -36,15 +36,27 @@ pub fn intersect(first: Triangle, second: Triangle) -> Bool {
   }
 }
 
-// Neighbors that merely share an edge never intersect.
+// Triangles that share an edge are said to intersect just if they do more than merely share it.
 pub proof fn neighbors_do_not_intersect(s: Triangle, t: Triangle, p: Point, q: Point) {
-  require s.spans_plane() and t.spans_plane(), merely_share_edge(s, t, p, q)
+  require s.spans_plane() and t.spans_plane(), p != q
+  require is_corner(p, s) and is_corner(q, s) and is_corner(p, t) and is_corner(q, t)
 
-  claim not are_intersecting(s, t)
+  claim merely_share_edge(s, t, p, q) == not are_intersecting(s, t)
 
-  prove every m: Meeting { not m.is_elsewhere(s, t) } by { meeting_is_on_edge(s, t, p, q, m) }
-
-  shared_corner_is_on_edge(s, t, p, q)
+  if merely_share_edge(s, t, p, q) {
+    prove every m: Meeting { not m.is_elsewhere(s, t) } by { meeting_is_on_edge(s, t, p, q, m) }
+    shared_corner_is_on_edge(s, t, p, q)
+  } else if not are_intersecting(s, t) {
+    unfold meet_elsewhere(s, t)
+    prove every m: Meeting {
+      if m.is_in(s, t) {
+        any w: Weights { w.are_inside() and balance(s, m.u, segment(p, q), w) }
+      }
+    } by {
+      prove not m.is_elsewhere(s, t)
+      shared_part_is_edge(s, t, p, q, m.u)
+    }
+  }
 }
 
 // If triangles that share no corner meet at all, then an edge of one of them meets the other.

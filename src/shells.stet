@@ -6,7 +6,7 @@ import ./geometry { Point, Triangle }
 import ./mesh { Face, Mesh }
 import ./surface {
   Labels, along, numbers_shells, positions, are_neighbors, are_one_side, disagree, in_one_shell,
-  runs,
+  is_two_sided, runs,
 }
 
 part proofs/members, proofs/shells
@@ -59,6 +59,7 @@ pub fn find(mesh: Mesh, edges: Edges) -> Found {
 
   claim are_real(result.faults, mesh.triangles)
   claim if result.faults.is_empty() { are_shells_of(result.shells, result.plan, mesh.triangles) }
+  claim if result.faults.is_empty() { is_two_sided(mesh.triangles) }
 
   labels = label_sides(mesh, edges)
   var shells = List<List<Member>>(), shell_of = List<Int>()
@@ -85,6 +86,7 @@ pub fn find(mesh: Mesh, edges: Edges) -> Found {
     labels_give_shells(labels, shell_of, shells.size, mesh.triangles)
   }
 
+  proof if faults.is_empty() { labels_part_sides(labels, mesh.triangles) }
   if not faults.is_empty() {
     shells.retain(members => labels[2 * members[0].index + 1] != 2 * members[0].index)
   }

@@ -156,6 +156,10 @@ pub spec fn are_one_side(triangles: [Triangle], j: Int, k: Int) -> Bool {
   }
 }
 
+pub spec fn is_two_sided(triangles: [Triangle]) -> Bool {
+  every i in 0..triangles.size { not are_one_side(triangles, 2 * i, 2 * i + 1) }
+}
+
 // Two triangles have the same number just if they're in one shell.
 pub spec fn numbers_shells(shell_of: [Int], triangles: [Triangle]) -> Bool {
   shell_of.size == triangles.size and every i in 0..triangles.size {

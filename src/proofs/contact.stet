@@ -250,3 +250,16 @@ proof fn shared_corner_is_on_edge(s: Triangle, t: Triangle, p: Point, q: Point) 
   prove if is_corner(tip, t) { m.is_in(s, t) }
   meeting_is_on_edge(s, t, p, q, m)
 }
+
+spec fn weight_at(p: Point, t: Triangle, w: Weights) -> Int {
+  if p == t.a { w.a } else if p == t.b { w.b } else { w.c }
+}
+
+proof fn shared_part_is_edge(s: Triangle, t: Triangle, p: Point, q: Point, u: Weights) {
+  require p != q, is_corner(p, s) and is_corner(q, s) and is_corner(p, t) and is_corner(q, t)
+  require not (is_corner(s.a, t) and is_corner(s.b, t) and is_corner(s.c, t))
+  require u.are_inside() and not u.leave_shared_part(s, t)
+
+  spec w = weights(weight_at(p, s, u), weight_at(q, s, u), 0)
+  claim w.are_inside() and balance(s, u, segment(p, q), w)
+}

@@ -108,3 +108,21 @@ proof fn positions_grow(shell_of: [Int], shell: Int) {
     unfold positions(shell_of + [shell], other)
   }
 }
+
+// The labels are themselves a way to paint the two sides differently.
+proof fn labels_part_sides(labels: [Size], triangles: [Triangle]) {
+  require labels.size == 2 * triangles.size,
+    labels_neighbors(labels, triangles),
+    are_two_sided(labels)
+  require every i in 0..triangles.size { is_labeled(labels, triangles, i) }
+
+  claim is_two_sided(triangles)
+
+  paint = Labels { values: labels.map(label => Int(label)) }
+  prove every k in 0..labels.size { paint.of(k) == labels[k] }
+  prove every i in 0..triangles.size { paint.of(2 * i + 1) == opposite(paint.of(2 * i)) } by {
+    prove is_labeled(labels, triangles, i) and labels[2 * i] != labels[2 * i + 1]
+  }
+
+  prove paint.follow_sides(triangles)
+}
