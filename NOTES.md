@@ -29,7 +29,8 @@
 - If there are faults, nothing is saved, and a file that `--out` names is left as it was.
 - `--out` can't name the input, since normals, textures, groups and unused vertices aren't saved.
 - The input's format is known by its contents. Its normals are ignored.
-- Any spelling of a whole number will do, such as 12.0 or 1.2e+01.
+- A whole number may be spelled as 12.0 or 1.2e+01, with up to three digits in the exponent.
+- A line may end with LF, CR LF or CR.
 - An OBJ face has to be a triangle of earlier vertices. Lines and points are ignored, and free-form
   surfaces and unknown statements are refused.
 - An STL file that ends partway through a solid is refused. Several solids in one file make one model.

@@ -31,3 +31,12 @@ test "a flaw is reported with its line" {
 
   expect parse(three_vertices + line) fails Unreadable { place: "line 4", flaw }
 }
+
+test "no kind of line ending lets a skipped line hide the next" {
+  (skipped, ending) = (each("# cavity", "g cavity"), each("\n", "\r\n", "\r"))
+  expect parse("{three_vertices}{skipped}{ending}f 1 2 3{ending}") == [triangle]
+  expect parse("{three_vertices}{skipped}{ending}{ending}f 1 2{ending}") fails Unreadable {
+    place: "line 6",
+    flaw: :not_triangle,
+  }
+}

@@ -29,11 +29,14 @@ pub fn vertex(words: [[u8]]) -> Point {
 
 pub fn without_byte_order_mark(bytes: [u8]) -> [u8] { bytes.strip_prefix("\u{feff}") else bytes }
 
-// Calls `handle` on each line, and adds the line's number to any flaw that it finds.
+// Calls `handle` on each line, and adds the line's number to any flaw that it finds. A line ends
+// with LF, CR LF or CR. Otherwise a comment that ended with CR would hide the faces after it.
 pub fn each_line(bytes: [u8], handle: fn([u8]) fails Flaw) {
   var number = 0
-  for line in without_byte_order_mark(bytes).split('\n') {
-    number += 1
-    handle(line) catch flaw { fail Unreadable { place: "line {number}", flaw } }
+  for piece in without_byte_order_mark(bytes).split('\n') {
+    for line in (piece.strip_suffix("\r") else piece).split('\r') {
+      number += 1
+      handle(line) catch flaw { fail Unreadable { place: "line {number}", flaw } }
+    }
   }
 }
