@@ -27,7 +27,8 @@
 - The ends of a pinched edge aren't also reported as pinched corners on its account.
 - A triangle with no area isn't tested for intersections. If it repeats a corner, it has no edges.
 - If there are faults, nothing is saved, and a file that `--out` names is left as it was.
-- `--out` can't name the input, since normals, textures, groups and unused vertices aren't saved.
+- `--out` can't name the input, even if that's redirected with `<`, since normals, textures, groups
+  and unused vertices aren't saved. A file that's piped in can't be recognized.
 - The input's format is known by its contents. Its normals are ignored.
 - A whole number may be spelled as 12.0 or 1.2e+01, with up to three digits in the exponent.
 - A line may end with LF, CR LF or CR.

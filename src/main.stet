@@ -21,16 +21,32 @@ Options is cli.Cli { file as "FILE", out as "-o --out OUT" }
 // Each case holds the message for the user.
 type Failure = bad_input(Text) | write_failed(Text)
 
-fn read_model(file: Path?) -> List<Triangle> {
-  bytes = io.reader_or_stdin(file).read_all() catch e { fail Failure.bad_input("{e}") }
+fn read_model(options: Options) -> List<Triangle> {
+  bytes = read_input(options.file?.path(), options.out?.path()) catch io.Error(e) {
+    fail Failure.bad_input("{e}")
+  }
+
   formats.parse(bytes) catch e { fail Failure.bad_input("{e.place}: {e.flaw.message}") }
 }
 
+// After `< model.obj`, standard input is a file too.
+fn read_input(file: Path?, out: Path?) -> List<u8> {
+  if file is some(path) {
+    refuse_to_overwrite(io.stat(path), out)
+  } else if io.open_stdin() is some(redirected) {
+    refuse_to_overwrite(redirected.stat(), out)
+    return redirected.read_all()
+  }
+
+  io.reader_or_stdin(file).read_all()
+}
+
 // The saved model has only triangles, so saving over the input could lose its names and textures.
-fn refuse_to_overwrite_input(options: Options) {
-  (some(file), some(out)) = (options.file, options.out) else return
-  is_same = io.is_same_file(file.path(), out.path()) catch e { fail Failure.bad_input("{e}") }
-  if is_same { fail Failure.bad_input("--out names the input file") }
+fn refuse_to_overwrite(input: io.Stat?, out: Path?) {
+  (some(source), some(path)) = (input, out) else return
+  if io.stat(path) is some(target) and target.is_same_file(source) {
+    fail Failure.bad_input("--out names the input file")
+  }
 }
 
 fn save(solid: Solid, file: Path, file_name: Str) {
@@ -40,8 +56,7 @@ fn save(solid: Solid, file: Path, file_name: Str) {
 }
 
 fn run(options: Options) -> u8 {
-  refuse_to_overwrite_input(options)
-  verdict = audit.examine(read_model(options.file?.path()))
+  verdict = audit.examine(read_model(options))
   if verdict is :solid(solid) and options.out is some(out) { save(solid, out.path(), out.text()) }
   io.with_stdout(add => report.write(verdict, add)) catch e {
     fail Failure.write_failed("the report is incomplete: {e}")

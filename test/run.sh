@@ -34,6 +34,17 @@ ln -s closed.obj link.obj
 expect_exit 2 "$PROGRAM" closed.obj --out link.obj
 expect_text err '--out names the input file'
 
+cp closed.obj before.obj
+expect_exit 2 "$PROGRAM" --out closed.obj < closed.obj
+expect_text err '--out names the input file'
+cmp closed.obj before.obj
+
+# Any other file can be saved from standard input, whether that's a file or a pipe.
+expect_exit 0 "$PROGRAM" --out before.obj < closed.obj
+expect_text before.obj '# volume: 1/6'
+cat closed.obj | expect_exit 0 "$PROGRAM" --out piped.obj
+cmp piped.obj before.obj
+
 expect_exit 2 "$PROGRAM" missing
 expect_text err 'no such file or folder'
 
