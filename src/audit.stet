@@ -95,6 +95,9 @@ pub fn examine(triangles: [Triangle]) -> Verdict {
   claim if result is :faulty(faults) { list_all_collisions(faults, triangles) }
   claim if result is :solid(solid) { only_flips(solid.triangles, triangles) }
   claim if result is :solid(solid) { numbers_shells(solid.shell_of, triangles) }
+  claim if result is :faulty(faults) {
+    every k in 1..faults.size { faults[k - 1].triangle <= faults[k].triangle }
+  }
 
   if triangles.is_empty() { return :empty }
 

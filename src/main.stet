@@ -56,6 +56,24 @@ fn save(solid: Solid, file: Path, file_name: Str) {
 }
 
 fn run(options: Options) -> u8 {
+  // The model that's audited is the one that was read, and only its solid is saved.
+  claim before audit.examine(triangles) {
+    any read_model(_) returned model { model == triangles }
+  }
+
+  claim before save(solid, _, _) {
+    any audit.examine(_) returned verdict { verdict is :solid(found) and identical(found, solid) }
+  }
+
+  claim never uses files except [files.read, save]
+
+  // The exit code is 0 just for a solid.
+  claim if succeeds {
+    any audit.examine(_) returned verdict {
+      result == if verdict is :solid(_) { 0 } else { 1 }
+    }
+  }
+
   verdict = audit.examine(read_model(options))
   if verdict is :solid(solid) and options.out is some(out) { save(solid, out.path(), out.text()) }
   io.with_stdout(add => report.write(verdict, add)) catch e {

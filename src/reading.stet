@@ -18,6 +18,11 @@ pub data Unreadable { place: Text, flaw: Flaw }
 
 // Accepts any spelling of a whole number, such as 12, 12.0 or 1.2e+01.
 pub fn coordinate(word: [u8]) -> Int {
+  // Any coordinate that the program writes reads back as itself.
+  claim every n: Int {
+    if word == signed_decimal(n) { succeeds and result == n }
+  }
+
   text = word.utf8() else fail Flaw.bad_coordinate
   decimal.read(text, 0) else fail Flaw.bad_coordinate
 }
