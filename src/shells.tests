@@ -37,3 +37,16 @@ test "a Möbius strip is one-sided" {
   expect found.faults == [Fault { triangle: 1, problem: :one_sided }]
   expect found.shells == [[Member { index: 0, is_reversed: false }]]
 }
+
+test "each one-sided shell is listed once, under its first triangle" {
+  var triangles = List<Triangle>()
+  for i in 0..5 {
+    for z in [0, 1000] {
+      corners = [i, (i + 1) % 5, (i + 2) % 5].map(t => point(t, t * t, z + t * t * t))
+      triangles.push(Triangle { a: corners[0], b: corners[1], c: corners[2] })
+    }
+  }
+
+  expect shells_of(triangles).faults
+    == [0, 1].map(triangle => Fault { triangle, problem: :one_sided })
+}
