@@ -112,6 +112,22 @@ test "a sound model has the volume, center, facing and shells of its cubes" {
   expect solid.shells.count(shell => not shell.place.is_cavity) == count_pieces(filled.keys())
 }
 
+test "linked rings are both bodies, though each passes through the other" {
+  var filled = Set<Point>()
+  for cell in block(point(0, 0, 0), 5) {
+    if cell.z == 0 and (cell.x is 0 | 4 or cell.y is 0 | 4) {
+      filled.extend([cell, point(cell.x + 2, 2, cell.y - 2)])
+    }
+  }
+
+  var rng = random.new(each(0..10))
+  var triangles = shapes.scrambled(surface(filled, each(0, 1)), edit rng)
+  rng.shuffle(edit triangles)
+  :solid(solid) = audit.examine(triangles) else panic("expected a solid")
+  expect solid.shells.map(shell => shell.place.parent) == [none, none]
+  expect solid.mass.six_volume == Integer.from_int(6 * 32)
+}
+
 test "every way to fill eight cells is faulted just where it's pinched" {
   bits = each(1..256)
   var filled = Set<Point>()
