@@ -1,3 +1,4 @@
+import big { Integer }
 import tasks
 import ./audit
 import ./geometry { point }
@@ -56,6 +57,28 @@ test "a flaw in text STL is reported with its place" {
 test "a binary coordinate has to be whole and in range" {
   x = each(0.5, 1e-40, 9223372036854775808.0, F64.infinity(), F64.infinity() * 0.0)
   expect parse(binary_stl(F32(x))) fails Unreadable { place: "triangle 1", flaw: :bad_coordinate }
+}
+
+// The expected value is worked out from the float's bits, in whole numbers.
+test "a binary coordinate is read exactly or refused, whatever its exponent" {
+  (sign, exponent, fraction) = (each(0, 1), each(0..256), each(0, 1, 0x40_0000, 0x7f_ffff))
+  digits =
+    Integer.from_int((1 - 2 * sign) * (if exponent == 0 { fraction } else { fraction + (1 << 23) }))
+  scaled = digits.shl(max(exponent, 1))
+  whole = scaled.shr(150)
+  bytes = binary_stl(F32.from_bits(u32((sign << 31) | (exponent << 23) | fraction)))
+  if exponent < 255 and whole.shl(150) == scaled and whole.to_int() is some(x) {
+    expect parse(bytes) == [Triangle { ..triangle, a: point(x, 0, -3) }]
+  } else {
+    expect parse(bytes) fails Unreadable { place: "triangle 1", flaw: :bad_coordinate }
+  }
+}
+
+test "each triangle of a binary file is read, in order" {
+  var bytes = copy binary_stl(1.0)[..80]
+  bytes.put_le32(3)
+  for x in [1.0, 2.0, 3.0] { bytes.extend(binary_stl(F32(x))[84..]) }
+  expect parse(bytes).map(t => t.a.x) == [1, 2, 3]
 }
 
 test "a binary file has to be as long as it says" {

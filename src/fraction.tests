@@ -1,3 +1,5 @@
+import decimal
+
 fn texts(numerator: Int, denominator: Int) -> Text {
   fraction = Fraction(Integer.from_int(numerator), Integer.from_int(denominator))
   "{fraction.exact_text()} {fraction.rounded_text()}"
@@ -9,3 +11,20 @@ expect texts(4, 6) == "2/3 0.666667"
 expect texts(-6, 24) == "-1/4 -0.25"
 expect texts(-1, 3_000_000) == "-1/3000000 0"
 expect texts(Int.max_value(), 2) == "9223372036854775807/2 4611686018427387903.5"
+
+test "a fraction is in lowest terms at any size, and rounds to the nearest millionth" (
+  numerator: i32,
+  denominator: u32,
+  bits: u8,
+) {
+  if denominator == 0 { return }
+  (top, bottom) = (Int(numerator), Int(denominator))
+  factor = Integer.from_int(1).shl(bits).add_int(1)
+  fraction = Fraction(factor.mul_int(top), factor.mul_int(bottom))
+  common = top.abs().gcd(bottom)
+  expect fraction.exact_text()
+    == if common == bottom { "{top / common}" } else { "{top / common}/{bottom / common}" }
+
+  millionths = decimal.read(fraction.rounded_text(), 6) else panic("expected a decimal")
+  expect 2 * (i128(millionths) * bottom - i128(top) * 1_000_000).abs() <= bottom
+}

@@ -10,3 +10,22 @@ test "anything else is refused" {
     each("0.5", "1.0000000000000000000001", "9223372036854775808", "1e19", "nan", "1,0", "-", "")
   expect coordinate(word) fails :bad_coordinate
 }
+
+type Places = Int where 0 <= it <= 40
+
+// Writes the digits with the decimal point moved left by `places`, and an exponent that undoes
+// that.
+fn respelled(n: Int, places: Places, more_digits: Str) -> Text {
+  digits = "{n}".trim_prefix("-").pad_start(places + 1, '0')
+  cut = digits.size - places
+  "{if n < 0 { "-" } else { "" }}{digits[..cut]}.{digits[cut..]}{more_digits}e{places}"
+}
+
+test "a number is read exactly wherever its point is, unless it has a fraction" (
+  n: Int,
+  places: Places,
+  zeros: Places,
+) {
+  expect coordinate(respelled(n, places, "0".repeat(zeros))) == n
+  expect coordinate(respelled(n, places, "0".repeat(zeros) + "1")) fails :bad_coordinate
+}

@@ -47,3 +47,16 @@ test "faults are listed by triangle, with no volume" {
 
 expect lines_for([]) == ["not a solid: there are no triangles"]
 expect describe(:one_sided) == "its shell has only one side"
+
+test "a center is shown in decimals too if any part of it isn't whole" {
+  expect lines_for(shapes.box(origin, point(2, 3, 8))).last()
+    == "center of mass: (1, 3/2, 4), about (1, 1.5, 4)"
+}
+
+test "an island is named as a body in its cavity" {
+  expect lines_for(shapes.cube(2, 3) + shapes.cube(0, 5) + shapes.cube(1, 4))[1..4] == [
+    "shell 1: body in shell 3, 12 triangles starting at triangle 1, encloses 1",
+    "shell 2: body, 12 triangles starting at triangle 13, encloses 125",
+    "shell 3: cavity in shell 2, 12 triangles starting at triangle 25, encloses 27",
+  ]
+}
