@@ -33,10 +33,11 @@ pub type Solid {
   claim @mass.is_of(@triangles)
   // Each edge has two triangles, which run along it in opposite directions.
   claim is_closed(@triangles) and faces_consistently(@triangles)
-  // A body's triangles face out of it, and a cavity's face into it.
+  // A body's triangles have a positive signed volume, so they face out, and a cavity's face in.
   claim describe_shells(@shells, @shell_of, @triangles)
   claim @mass.six_volume.value() == bodies_less_cavities(@shells)
-  // A shell is a cavity just if the smallest shell around it is a body.
+  // A shell is a cavity just if the smallest shell around it is a body. A ray tells what's around
+  // it.
   claim stand_for_shells(@enclosures, @shells, @shell_of, @triangles)
   claim nesting.are_places_of(@shells.map(shell => shell.place), @enclosures)
   // Every volume is positive. This one holds because it's checked, by `check_volumes`.
@@ -86,15 +87,20 @@ spec fn none_collide(triangles: [Triangle]) -> Bool {
 
 pub fn examine(triangles: [Triangle]) -> Verdict {
   claim (result is :empty) == triangles.is_empty()
+
+  // A model only gets a volume if it has none of the faults.
   claim if result is :solid(_) { is_closed(triangles) and has_no_pinched_corner(triangles) }
   claim if result is :solid(_) {
     triangles.all(t => t.spans_plane()) and none_collide(triangles)
   }
 
-  claim if result is :faulty(faults) { not faults.is_empty() and are_real(faults, triangles) }
-  claim if result is :faulty(faults) { list_all_collisions(faults, triangles) }
+  // A solid has the model's triangles, and its shells are the model's.
   claim if result is :solid(solid) { only_flips(solid.triangles, triangles) }
   claim if result is :solid(solid) { numbers_shells(solid.shell_of, triangles) }
+
+  // A model is only refused for faults that it really has, and they're listed in order.
+  claim if result is :faulty(faults) { not faults.is_empty() and are_real(faults, triangles) }
+  claim if result is :faulty(faults) { list_all_collisions(faults, triangles) }
   claim if result is :faulty(faults) {
     every k in 1..faults.size { faults[k - 1].triangle <= faults[k].triangle }
   }
@@ -257,15 +263,7 @@ fn choose_flips(
 
   var flips = List.filled(count, false)
   for shell, its_members in members {
-    invariant flips.size == count
-    invariant every i in 0..count {
-      if plan.shell_of[i] < shell {
-        flips[i] == (plan.is_reversed[i] != reverses[plan.shell_of[i]])
-      }
-    }
-
     for done, member in its_members {
-      invariant flips.size == count
       invariant every i in 0..count {
         if plan.shell_of[i] < shell or positions(plan.shell_of, shell)[..done].has(i) {
           flips[i] == (plan.is_reversed[i] != reverses[plan.shell_of[i]])

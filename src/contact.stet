@@ -47,13 +47,11 @@ pub proof fn neighbors_do_not_intersect(s: Triangle, t: Triangle, p: Point, q: P
     prove every m: Meeting { not m.is_elsewhere(s, t) } by { meeting_is_on_edge(s, t, p, q, m) }
     shared_corner_is_on_edge(s, t, p, q)
   } else if not are_intersecting(s, t) {
-    unfold meet_elsewhere(s, t)
     prove every m: Meeting {
       if m.is_in(s, t) {
         any w: Weights { w.are_inside() and balance(s, m.u, segment(p, q), w) }
       }
     } by {
-      prove not m.is_elsewhere(s, t)
       shared_part_is_edge(s, t, p, q, m.u)
     }
   }

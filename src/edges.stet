@@ -88,7 +88,6 @@ pub fn find_faults(mesh: Mesh, edges: Edges) -> List<Fault> {
   for edge, faces in edges {
     invariant faults.is_empty()
       == every done, _ in edges { _rest.has(done) or listed(edges, done).size == 2 }
-    invariant are_real(faults, mesh.triangles)
 
     if faces.size == 2 { continue }
     (p, q) = (mesh.points[edge.low], mesh.points[edge.high])

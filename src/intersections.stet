@@ -51,7 +51,6 @@ pub fn tree_of(triangles: [Triangle]) -> Tree {
   claim indexes(result, triangles)
 
   entries = List.filled_by(triangles.size, id => Entry { id, bounds: Bounds.of(triangles[id]) })
-  prove entries == entries_of(triangles)
   Tree.new(entries)
 }
 

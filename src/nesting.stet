@@ -61,13 +61,10 @@ pub fn arrange(shells: [Enclosure]) -> List<Place> {
 
   smallest_first = by_size(shells)
   parents = find_parents(shells, smallest_first)
-  prove every shell in 0..shells.size { is_parent(parents[shell], shells, shell) } by {
-    parent_is_smallest(shells, smallest_first, parents, shell)
-  }
+  prove every shell in 0..shells.size { is_parent(parents[shell], shells, shell) }
 
   var places = List.filled(shells.size, Place { parent: none, is_cavity: false })
   for k, shell in reverse smallest_first {
-    invariant places.size == shells.size
     invariant every j in 0..k {
       places[smallest_first[j]] == Place { parent: none, is_cavity: false }
     }
@@ -89,9 +86,7 @@ fn by_size(shells: [Enclosure]) -> List<Int> {
   claim result.size == shells.size and is_order(result) and is_smallest_first(result, shells)
 
   var order = List.filled_by(shells.size, i => i)
-  spec numbers = order
   order.sort_with((i, j) => shells[i].six_volume.compare(shells[j].six_volume) < 0)
-  proof shuffled_range_is_order(order, numbers)
   order
 }
 
@@ -114,7 +109,6 @@ fn find_parents(shells: [Enclosure], smallest_first: [Int]) -> List<Int?> {
     spec earlier_orphans = is_orphan
     adopted = orphans_inside(shells, outer, probe_tree, is_orphan)
     for count, inner in adopted {
-      invariant parents.size == shells.size and is_orphan.size == shells.size
       invariant every shell in 0..shells.size {
         if adopted[..count].has(shell) {
           parents[shell] == outer and not is_orphan[shell]
@@ -166,7 +160,6 @@ fn orphans_inside(
         and is_crossed_oddly(triangles, first.a))
   } by {
     search_finds_probe(probe_tree, shells, bounds, inner)
-    unfold is_around(shells, outer, inner)
     if shells.get(inner) is some(shell) and shell.triangles.first() is some(first) {
       ray_stays_in_box(triangles, bounds, first.a)
     }
@@ -181,15 +174,7 @@ fn orphans_inside(
 
   tree = intersections.tree_of(triangles)
   found = candidates.filter(inner => is_inside(shells[inner].triangles[0].a, triangles, tree))
-  prove every inner in candidates {
-    0 <= inner < shells.size and shells[inner].triangles.size > 0
-  }
-
   prove found == candidates.filter(inner => is_around(shells, outer, inner))
-  prove every inner: Int {
-    found.has(inner) == (candidates.has(inner) and is_around(shells, outer, inner))
-  }
-
   found
 }
 
@@ -197,12 +182,7 @@ fn box_of(triangles: [Triangle]) -> Bounds {
   claim is_box_of(result, triangles)
 
   var bounds = Bounds.of(triangles[0])
-  for done, triangle in triangles {
-    invariant every t in triangles[..done] { bounds.covers(Bounds.of(t)) }
-    invariant any t in triangles { Bounds.of(t).low.x == bounds.low.x }
-
-    bounds = bounds.joined(Bounds.of(triangle))
-  }
+  for triangle in triangles { bounds = bounds.joined(Bounds.of(triangle)) }
 
   bounds
 }

@@ -34,7 +34,6 @@ pub fn find_faults(mesh: Mesh, edges: Edges) -> List<Fault> {
     }
 
     if faces.size < 2 { continue }
-    prove [faces[0]] + faces[1..] == faces
     faults.push(Fault {
       triangle: faces[0],
       problem: :pinched_corner(mesh.points[corner], copy faces[1..]),
@@ -52,9 +51,7 @@ fn join_fans(mesh: Mesh, edges: Edges) -> UnionFind {
   claim only_links(result, mesh) and joins_edges(result, mesh, edges)
 
   var fans = UnionFind.new()
-  proof starts_unlinked(fans, mesh)
   for edge, faces in edges {
-    invariant only_links(fans, mesh)
     invariant every done, its_faces in edges {
       _rest.has(done)
         or (are_joined(fans, mesh, its_faces, done.low)
@@ -77,11 +74,6 @@ fn join_at(edit fans: UnionFind, mesh: Mesh, faces: [Int], end: Int, other_end: 
   claim are_joined(fans, mesh, faces, end)
 
   for next in 1..faces.size {
-    invariant only_links(fans, mesh) and keeps_sets(fans, old fans)
-    invariant every k in 0..min(next, faces.size) {
-      fan_of(fans, mesh, faces[k], end) == fan_of(fans, mesh, faces[0], end)
-    }
-
     proof edge_links(mesh, faces[0], faces[next], end, other_end)
     link(edit fans, mesh, tip(mesh, faces[0], end), tip(mesh, faces[next], end))
   }
@@ -94,7 +86,7 @@ fn link(edit fans: UnionFind, mesh: Mesh, a: Size, b: Size) {
   claim fans.smallest_in_set(a) == fans.smallest_in_set(b)
 
   proof links_chain(mesh, a, b, a)
-  prove is_tip(mesh, a) and is_tip(mesh, b) by { unfold are_linked(mesh, a, b) }
+  prove is_tip(mesh, a) and is_tip(mesh, b)
   prove every k: Int {
     if is_tip(mesh, k) {
       (fans.smallest_in_set(k) != fans.smallest_in_set(a)
@@ -104,7 +96,7 @@ fn link(edit fans: UnionFind, mesh: Mesh, a: Size, b: Size) {
     }
   } by {
     link_reaches(fans, mesh, a, b, k)
-    link_reaches(fans, mesh, b, a, k)
+    link_reaches(fans, mesh, b, a, k)  // Either set may be the one that gets a new root.
   }
 
   _ = fans.union(a, b)
@@ -124,7 +116,6 @@ fn first_faces(mesh: Mesh, edit fans: UnionFind) -> List<List<Int>> {
 
     if face.is_collapsed() { continue }
     for slot, corner in face.corners() {
-      invariant firsts.size == mesh.points.size and fans.has_same_roots(old fans)
       invariant every other, faces in firsts {
         are_leaders(
           faces,

@@ -78,8 +78,6 @@ pub proof fn facing_is_ignored(turned: [Triangle], triangles: [Triangle], p: Poi
   prove every i, t in triangles { crosses(p, turned[i]) == crosses(p, t) } by {
     flip_keeps_crossing(p, t)
   }
-
-  prove turned.map(t => crosses(p, t)) == triangles.map(t => crosses(p, t))
 }
 
 // A point is inside a shell if a ray from it crosses the shell an odd number of times.

@@ -5,8 +5,8 @@ import ./faults { Fault, are_real }
 import ./geometry { Point, Triangle }
 import ./mesh { Face, Mesh }
 import ./surface {
-  Labels, along, numbers_shells, positions, are_neighbors, are_one_side, disagree, in_one_shell,
-  is_two_sided, runs,
+  Labels, along, are_neighbors, are_one_side, disagree, in_one_shell, is_two_sided, numbers_shells,
+  positions, runs,
 }
 
 part proofs/members, proofs/shells
@@ -84,9 +84,9 @@ pub fn find(mesh: Mesh, edges: Edges) -> Found {
   faults = one_sided_faults(labels, mesh.triangles)
   proof if faults.is_empty() {
     labels_give_shells(labels, shell_of, shells.size, mesh.triangles)
+    labels_part_sides(labels, mesh.triangles)
   }
 
-  proof if faults.is_empty() { labels_part_sides(labels, mesh.triangles) }
   if not faults.is_empty() {
     shells.retain(members => labels[2 * members[0].index + 1] != 2 * members[0].index)
   }
@@ -104,12 +104,6 @@ fn one_sided_faults(labels: [Size], triangles: ProofOnly<List<Triangle>>) -> Lis
 
   var faults = List<Fault>()
   for index in 0..labels.size / 2 {
-    invariant are_real(faults, triangles)
-    invariant if faults.is_empty() {
-      every done in 0..index { labels[2 * done] != labels[2 * done + 1] }
-    }
-
-    prove is_labeled(labels, triangles, index)
     if labels[2 * index + 1] == 2 * index {
       faults.push(Fault { triangle: index, problem: :one_sided })
     }
@@ -205,13 +199,9 @@ fn link(edit sides: UnionFind, triangles: ProofOnly<List<Triangle>>, a: Size, b:
       }
   }
 
-  proof links_chain(triangles, a, b, a)
   prove every k in 0..2 * triangles.size {
     (not are_joined(sides, k, a) or are_linked(triangles, k, of_b))
       and (not are_joined(sides, k, b) or are_linked(triangles, k, of_a))
-  } by {
-    link_reaches(sides, triangles, a, b, k)
-    link_reaches(sides, triangles, b, a, k)
   }
 
   _ = sides.union(a, b)

@@ -25,8 +25,6 @@ proof fn flips_keep_edges(turned: [Triangle], triangles: [Triangle], p: Point, q
 
   claim along(turned, p, q) == along(triangles, p, q)
 
-  unfold along(turned, p, q)
-  unfold along(triangles, p, q)
   if triangles.size > 0 {
     flips_keep_edges(turned[..turned.size - 1], triangles[..triangles.size - 1], p, q)
   }
@@ -56,8 +54,6 @@ proof fn pair_are_neighbors(triangles: [Triangle], i: Int, j: Int, p: Point, q: 
 
   claim are_neighbors(triangles, i, j, p, q)
   claim has_edge(triangles[i], p, q) and has_edge(triangles[j], p, q)
-
-  prove along(triangles, p, q)[0] < along(triangles, p, q)[1]
 }
 
 proof fn plan_makes_agree(
@@ -125,19 +121,13 @@ proof fn shells_add_up(triangles: [Triangle], shell_of: [Int], count: Int) {
   claim six_volume_of(triangles)
     == range_list(0, count).sum(shell => shell_volume(triangles, shell_of, shell))
 
-  if triangles.size == 0 {
-    prove every shell in 0..count { shell_volume(triangles, shell_of, shell) == 0 } by {
-      unfold shell_triangles(triangles, shell_of, shell)
-    }
-  } else {
+  if triangles.size == 0 {} else {
     n = triangles.size - 1
     shells_add_up(triangles[..n], shell_of[..n], count)
     prove every shell in 0..count {
       shell_volume(triangles, shell_of, shell)
         == shell_volume(triangles[..n], shell_of[..n], shell)
           + if shell == shell_of[n] { cone(triangles[n]) } else { 0 }
-    } by {
-      unfold shell_triangles(triangles, shell_of, shell)
     }
 
     sum_differs_at(
@@ -146,7 +136,6 @@ proof fn shells_add_up(triangles: [Triangle], shell_of: [Int], count: Int) {
       shell => shell_volume(triangles, shell_of, shell),
       shell => shell_volume(triangles[..n], shell_of[..n], shell),
     )
-    prove triangles == triangles[..n] + [triangles[n]]
   }
 }
 

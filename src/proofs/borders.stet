@@ -19,7 +19,7 @@ proof fn borders_decide(s: Triangle, t: Triangle) {
 
   meeting_is_mutual(s, t)
   border_is_inside(s, t)
-  border_is_inside(t, s)
+  border_is_inside(t, s)  // The converse needs both borders.
 }
 
 proof fn border_is_inside(s: Triangle, t: Triangle) {
@@ -51,7 +51,8 @@ proof fn zero_is_on_border(s: Triangle, t: Triangle, m: Meeting) {
 
   claim if has_zero(m.u) { border_touches(s, t) }
 
-  prove if m.u.c == 0 { Meeting { u: m.u, v: m.v }.is_in(segment(s.a, s.b), t) }
+  // The point is on the edge that's opposite the corner with no weight.
+  prove if m.u.c == 0 { m.is_in(segment(s.a, s.b), t) }
   prove if m.u.a == 0 {
     Meeting { u: rotated(m.u), v: m.v }.is_in(segment(s.b, s.c), t)
   }
@@ -69,7 +70,7 @@ proof fn reaches_border(s: Triangle, t: Triangle, m: Meeting) {
   claim border_touches(s, t) or border_touches(t, s)
 
   if has_zero(m.u) or has_zero(m.v) {
-    zero_is_on_border(s, t, m)
+    zero_is_on_border(s, t, m)  // It's on a border already.
     zero_is_on_border(t, s, Meeting { u: m.v, v: m.u })
   } else if height(s.a, t) != 0 {
     passes_balance(s.a, s.b, t)
@@ -98,7 +99,7 @@ proof fn slides_either_way(s: Triangle, t: Triangle, m: Meeting, way: Meeting) {
   claim border_touches(s, t) or border_touches(t, s)
 
   if way.u.a > 0 or way.u.b > 0 {
-    slides(s, t, m, way)
+    slides(s, t, m, way)  // Some weight falls along the way as it is.
   } else {
     slides(s, t, m, Meeting { u: way.u.times(-1), v: way.v.times(-1) })
   }
@@ -118,7 +119,6 @@ proof fn slides(s: Triangle, t: Triangle, m: Meeting, way: Meeting) {
   }
 
   blend_balances(s, t, rate.top, m, -rate.bottom, way)
-  prove end.u.c > 0
   zero_is_on_border(s, t, end)
   zero_is_on_border(t, s, Meeting { u: end.v, v: end.u })
 }
@@ -149,10 +149,6 @@ proof fn rates_are_ordered(high: Rate, middle: Rate, low: Rate) {
   require high.bottom > 0 and middle.bottom > 0 and low.bottom > 0
 
   claim if is_at_least(high, middle) and is_at_least(middle, low) { is_at_least(high, low) }
-
-  sign_of_product(high.top * middle.bottom - middle.top * high.bottom, low.bottom)
-  sign_of_product(middle.top * low.bottom - low.top * middle.bottom, high.bottom)
-  sign_of_product(high.top * low.bottom - low.top * high.bottom, middle.bottom)
 }
 
 proof fn outruns_all(rate: Rate, step: Weights, w: Weights) {
@@ -161,11 +157,7 @@ proof fn outruns_all(rate: Rate, step: Weights, w: Weights) {
   claim are_not_negative(blend(rate.top, w, -rate.bottom, step))
 
   (a, b) = (Rate { top: step.a, bottom: w.a }, Rate { top: step.b, bottom: w.b })
-  c = Rate { top: step.c, bottom: w.c }
-  rates_are_ordered(rate, fastest_of(step, w), faster(a, b))
-  rates_are_ordered(rate, fastest_of(step, w), c)
   rates_are_ordered(rate, faster(a, b), a)
-  rates_are_ordered(rate, faster(a, b), b)
 }
 
 proof fn fastest_empties_one(way: Meeting, m: Meeting) {
@@ -178,7 +170,6 @@ proof fn fastest_empties_one(way: Meeting, m: Meeting) {
   claim has_zero(u) or has_zero(v)
   claim rate.top > 0
 
-  unfold fastest(way, m)
   outruns_all(rate, way.u, m.u)
   outruns_all(rate, way.v, m.v)
 }

@@ -18,10 +18,6 @@ proof fn rotation_is_ignored(s: Triangle, t: Triangle) {
   prove every m: Meeting {
     if m.is_elsewhere(s, t) { Meeting { u: rotated(m.u), v: m.v }.is_elsewhere(other, t) }
   }
-
-  rotation_keeps_normal(s, :x)
-  rotation_keeps_normal(s, :y)
-  rotation_keeps_normal(s, :z)
 }
 
 proof fn flip_is_ignored(s: Triangle, t: Triangle) {
@@ -107,7 +103,6 @@ proof fn far_edges_decide(
   far_edge_is_elsewhere(second, first)
   meeting_is_mutual(first, second)
   meeting_ignores_order(segment(p, q), t, second)
-  meeting_ignores_order(segment(r, w), s, first)
 }
 
 // Taking weight off the shared corner in both triangles moves the point away from it.
@@ -196,7 +191,6 @@ proof fn edge_is_shared_part(s: Triangle, t: Triangle, p: Point, q: Point, m: Me
   if s.c != p and s.c != q {
     tip_has_no_weight(s, p, q, m)
   } else if s.a != p and s.a != q {
-    rotation_is_ignored(s, t)
     tip_has_no_weight(triangle_of(s.b, s.c, s.a), p, q, Meeting { u: rotated(m.u), v: m.v })
   } else {
     flip_is_ignored(s, t)
@@ -213,8 +207,6 @@ proof fn tip_has_no_weight(s: Triangle, p: Point, q: Point, m: Meeting) {
 
   axis = facing_axis(s)
   turns_balance(s, segment(p, q), m, s.a, s.b, axis)
-  prove turns(s.a, s.b, segment(p, q), axis) == weights(0, 0, 0)
-  prove turns(s.a, s.b, s, axis) == weights(0, 0, normal_along(s.a, s.b, s.c, axis))
 }
 
 proof fn meeting_is_on_edge(s: Triangle, t: Triangle, p: Point, q: Point, m: Meeting) {

@@ -8,16 +8,7 @@ spec fn is_step(mesh: Mesh, index: Int, edge: Edge) -> Bool {
     == if is_side_of(edge, mesh.faces[index]) { earlier + [index] } else { earlier }
 }
 
-proof fn next_face(mesh: Mesh, index: Int, edge: Edge) {
-  claim is_step(mesh, index, edge)
-
-  if edge.is_in(mesh) and 0 <= index < mesh.faces.size {
-    (p, q) = (mesh.points[edge.low], mesh.points[edge.high])
-    unfold along(mesh.triangles[..index + 1], p, q)
-    prove mesh.triangles[..index + 1][..index] == mesh.triangles[..index]
-    prove is_side_of(edge, mesh.faces[index]) == surface.has_edge(mesh.triangles[index], p, q)
-  }
-}
+proof fn next_face(mesh: Mesh, index: Int, edge: Edge) { claim is_step(mesh, index, edge) }
 
 // The edge of the mesh that stands for one of a triangle's.
 pub spec fn edge_of(mesh: Mesh, index: Int, p: Point, q: Point) -> Edge {

@@ -17,8 +17,6 @@ proof fn only_folds_meet(s: Triangle, t: Triangle) {
 
   claim meet_elsewhere(s, t) == lies_folded(s.a, s.b, s.c, t.c)
 
-  corners_differ(s)
-  corners_differ(t)
   prove every m: Meeting {
     if m.is_in(s, t) and (m.u.c > 0 or m.v.c > 0) { lies_folded(s.a, s.b, s.c, t.c) }
   } by {
@@ -51,12 +49,7 @@ proof fn tips_agree(s: Triangle, t: Triangle, m: Meeting, axis: Axis) {
     == sign_of(m.v.c) * sign_of(normal_along(s.a, s.b, t.c, axis))
 
   turns_balance(s, t, m, s.a, s.b, axis)
-  prove m.u.c * normal_along(s.a, s.b, s.c, axis) == m.v.c * normal_along(s.a, s.b, t.c, axis) by {
-    cases axis
-  }
-
-  sign_of_product(m.u.c, normal_along(s.a, s.b, s.c, axis))
-  sign_of_product(m.v.c, normal_along(s.a, s.b, t.c, axis))
+  prove m.u.c * normal_along(s.a, s.b, s.c, axis) == m.v.c * normal_along(s.a, s.b, t.c, axis)
 }
 
 // The other tip has weights on s. Those on the shared corners can be moved to t if they're
@@ -72,7 +65,6 @@ proof fn fold_meets(s: Triangle, t: Triangle, axis: Axis) {
     areas_balance(s, t.c, axis)
     sign = sign_of(whole)
     w = areas(s, t.c, axis).times(sign)
-    scaling_balances(triangle_of(t.c, t.c, t.c), weights(whole, 0, 0), s, areas(s, t.c, axis), sign)
     tip_meets(s, w, t, sign * whole)
   }
 }

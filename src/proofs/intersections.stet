@@ -4,7 +4,6 @@ part of intersections
 proof fn meeting_boxes_touch(s: Triangle, t: Triangle) {
   claim if are_intersecting(s, t) { Bounds.of(t).touches(Bounds.of(s)) }
 
-  unfold meet_elsewhere(s, t)
   prove every m: Meeting {
     if m.is_in(s, t) { Bounds.of(t).touches(Bounds.of(s)) }
   } by {

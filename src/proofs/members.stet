@@ -27,30 +27,6 @@ spec fn are_two_sided(labels: [Size]) -> Bool {
   every i in 0..labels.size / 2 { labels[2 * i] != labels[2 * i + 1] }
 }
 
-proof fn neighbors_match(
-  labels: [Size],
-  shell_of: [Int],
-  count: Int,
-  triangles: [Triangle],
-  i: Int,
-  j: Int,
-  p: Point,
-  q: Point,
-) {
-  require labels.size == 2 * triangles.size, shell_of.size == triangles.size
-  require labels_neighbors(labels, triangles),
-    are_two_sided(labels),
-    follows_labels(shell_of, labels, count)
-  require are_neighbors(triangles, i, j, p, q), is_labeled(labels, triangles, j)
-
-  claim shell_of[i] == shell_of[j]
-  claim (reversals(labels)[i] != reversals(labels)[j]) == disagree(triangles, i, j, p, q)
-
-  prove labels[2 * i] == labels[2 * j + Int(disagree(triangles, i, j, p, q))]
-  prove labels[2 * j] != labels[2 * j + 1]
-  prove labels[2 * i] / 2 == labels[2 * j] / 2
-}
-
 proof fn labels_give_shells(labels: [Size], shell_of: [Int], count: Int, triangles: [Triangle]) {
   require labels.size == 2 * triangles.size, shell_of.size == triangles.size
   require labels_neighbors(labels, triangles),
@@ -71,19 +47,9 @@ proof fn labels_give_shells(labels: [Size], shell_of: [Int], count: Int, triangl
         }
       }
     }
-  } by {
-    neighbors_match(labels, shell_of, count, triangles, i, j, p, q)
   }
 
   prove Labels { values: shell_of }.part_no_neighbors(triangles)
-  prove every i in 0..triangles.size {
-    every j in 0..triangles.size {
-      (shell_of[i] == shell_of[j]) == in_one_shell(triangles, i, j)
-    }
-  } by {
-    prove is_labeled(labels, triangles, i) and is_labeled(labels, triangles, j)
-    prove if shell_of[i] == shell_of[j] { labels[2 * i] / 2 == labels[2 * j] / 2 }
-  }
 }
 
 proof fn positions_grow(shell_of: [Int], shell: Int) {
@@ -94,18 +60,6 @@ proof fn positions_grow(shell_of: [Int], shell: Int) {
       } else {
         positions(shell_of, other)
       }
-  }
-
-  prove (shell_of + [shell])[..shell_of.size] == shell_of
-  prove every other: Int {
-    positions(shell_of + [shell], other)
-      == if other == shell {
-        positions(shell_of, other) + [shell_of.size]
-      } else {
-        positions(shell_of, other)
-      }
-  } by {
-    unfold positions(shell_of + [shell], other)
   }
 }
 
@@ -119,10 +73,6 @@ proof fn labels_part_sides(labels: [Size], triangles: [Triangle]) {
   claim is_two_sided(triangles)
 
   paint = Labels { values: labels.map(label => Int(label)) }
-  prove every k in 0..labels.size { paint.of(k) == labels[k] }
-  prove every i in 0..triangles.size { paint.of(2 * i + 1) == opposite(paint.of(2 * i)) } by {
-    prove is_labeled(labels, triangles, i) and labels[2 * i] != labels[2 * i + 1]
-  }
 
   prove paint.follow_sides(triangles)
 }

@@ -36,12 +36,6 @@ spec fn are_adopted(parents: [Int?], shells: [Enclosure], order: [Int], end: Int
   }
 }
 
-proof fn shuffled_range_is_order(order: [Int], numbers: [Int]) {
-  require is_permutation(order, numbers), every i, number in numbers { number == i }
-
-  claim is_order(order)
-}
-
 proof fn ray_stays_in_box(triangles: [Triangle], bounds: Bounds, p: Point) {
   require is_box_of(bounds, triangles)
 
@@ -51,10 +45,6 @@ proof fn ray_stays_in_box(triangles: [Triangle], bounds: Bounds, p: Point) {
     if crosses(p, t) { bounds.touches(ray_from(p)) }
   } by {
     crossed_box_is_on_ray(p, t)
-  }
-
-  prove if is_crossed_oddly(triangles, p) {
-    any t in triangles { crosses(p, t) }
   }
 }
 
@@ -82,28 +72,6 @@ proof fn search_finds_probe(tree: Tree, shells: [Enclosure], bounds: Bounds, inn
 
   if shells.get(inner) is some(shell) and shell.triangles.first() is some(first) {
     prove tree.entries().has(Entry { id: inner, bounds: Bounds.at(first.a) })
-  }
-}
-
-proof fn parent_is_smallest(shells: [Enclosure], order: [Int], parents: [Int?], inner: Int) {
-  require order.size == shells.size, is_order(order), is_smallest_first(order, shells)
-  require are_adopted(parents, shells, order, order.size), 0 <= inner < shells.size
-
-  claim is_parent(parents[inner], shells, inner)
-
-  prove order.has(inner)
-
-  if order.find(inner) is some(k) {
-    prove every outer in 0..shells.size {
-      if is_around(shells, outer, inner) and size_of(shells, outer) > size_of(shells, inner) {
-        parents[inner] is some(parent) and size_of(shells, parent) <= size_of(shells, outer)
-      }
-    } by {
-      prove order.has(outer)
-      if order.find(outer) is some(j) {
-        prove j > k and first_around(shells, order, k, order.size) <= j
-      }
-    }
   }
 }
 

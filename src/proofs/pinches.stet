@@ -33,11 +33,6 @@ spec fn are_linked(mesh: Mesh, j: Int, k: Int) -> Bool {
 proof fn links_chain(mesh: Mesh, i: Int, j: Int, k: Int) {
   claim if are_linked(mesh, i, j) { are_linked(mesh, j, i) }
   claim if are_linked(mesh, i, j) and are_linked(mesh, j, k) { are_linked(mesh, i, k) }
-
-  unfold are_linked(mesh, i, j)
-  unfold are_linked(mesh, j, i)
-  unfold are_linked(mesh, j, k)
-  unfold are_linked(mesh, i, k)
 }
 
 spec fn only_links(fans: UnionFind, mesh: Mesh) -> Bool {
@@ -49,18 +44,6 @@ spec fn only_links(fans: UnionFind, mesh: Mesh) -> Bool {
   }
 }
 
-proof fn starts_unlinked(fans: UnionFind, mesh: Mesh) {
-  require every k: Int { fans.smallest_in_set(k) == k }
-
-  claim only_links(fans, mesh)
-
-  prove every k: Int {
-    if is_tip(mesh, k) { are_linked(mesh, k, k) }
-  } by {
-    unfold are_linked(mesh, k, k)
-  }
-}
-
 proof fn link_reaches(fans: UnionFind, mesh: Mesh, a: Int, b: Int, k: Int) {
   require only_links(fans, mesh), are_linked(mesh, a, b), is_tip(mesh, k)
 
@@ -69,10 +52,6 @@ proof fn link_reaches(fans: UnionFind, mesh: Mesh, a: Int, b: Int, k: Int) {
   }
 
   unfold are_linked(mesh, a, b)
-  links_chain(mesh, a, fans.smallest_in_set(a), a)
-  links_chain(mesh, k, fans.smallest_in_set(a), a)
-  links_chain(mesh, k, a, b)
-  links_chain(mesh, k, b, fans.smallest_in_set(b))
 }
 
 spec fn keeps_sets(fans: UnionFind, earlier: UnionFind) -> Bool {
@@ -103,11 +82,6 @@ proof fn listed_share_edge(mesh: Mesh, edges: Edges, edge: Edge) {
   require are_edges_of(edges, mesh), edges.has(edge)
 
   claim share_edge(mesh, listed(edges, edge), edge.low, edge.high)
-
-  prove edge.is_in(mesh)
-
-  (p, q) = (mesh.points[edge.low], mesh.points[edge.high])
-  prove every face in listed(edges, edge) { along(mesh.triangles, p, q).has(face) }
 }
 
 proof fn edge_links(mesh: Mesh, first: Int, second: Int, corner: Int, other_end: Int) {
@@ -118,8 +92,6 @@ proof fn edge_links(mesh: Mesh, first: Int, second: Int, corner: Int, other_end:
 
   (p, q) = (mesh.points[corner], mesh.points[other_end])
   prove has_edge(mesh.triangles[first], p, q) and has_edge(mesh.triangles[second], p, q)
-  prove in_one_fan(mesh.triangles, p, first, second)
-  unfold are_linked(mesh, tip_of(mesh, first, corner), tip_of(mesh, second, corner))
 }
 
 spec fn joins_edges(fans: UnionFind, mesh: Mesh, edges: Edges) -> Bool {
@@ -152,7 +124,6 @@ proof fn neighbors_are_joined(
   edge_is_listed(mesh, edges, i, p, q)
   edge = edge_of(mesh, i, p, q)
   prove corner == edge.low or corner == edge.high
-  prove are_joined(fans, mesh, along(mesh.triangles, p, q), corner)
   prove along(mesh.triangles, p, q).has(i) and along(mesh.triangles, p, q).has(j)
 }
 
@@ -170,7 +141,6 @@ proof fn sets_are_apart(fans: UnionFind, mesh: Mesh, edges: Edges, corner: Int, 
     values: range_list(0, mesh.faces.size).map(k => fan_of(fans, mesh, k, corner)),
   }
 
-  prove every k in 0..mesh.faces.size { grouping.of(k) == fan_of(fans, mesh, k, corner) }
   prove every q: Point {
     every m in 0..mesh.triangles.size {
       every n in 0..mesh.triangles.size {
@@ -182,8 +152,6 @@ proof fn sets_are_apart(fans: UnionFind, mesh: Mesh, edges: Edges, corner: Int, 
   } by {
     neighbors_are_joined(fans, mesh, edges, corner, q, m, n)
   }
-
-  prove grouping.part_no_neighbors_at(mesh.triangles, p)
 }
 
 spec fn leads_fan(fans: UnionFind, mesh: Mesh, index: Int, corner: Int) -> Bool {
@@ -200,19 +168,6 @@ spec fn are_leaders(faces: [Int], fans: UnionFind, mesh: Mesh, corner: Int, coun
     }
 }
 
-proof fn leader_is_in_fan(fans: UnionFind, mesh: Mesh, index: Int, corner: Int) {
-  require only_links(fans, mesh), has_tip(mesh, index, corner)
-
-  spec leader = fan_of(fans, mesh, index, corner) / 3
-  claim leads_fan(fans, mesh, leader, corner)
-  claim in_one_fan(mesh.triangles, mesh.points[corner], index, leader)
-
-  k = tip_of(mesh, index, corner)
-  prove is_tip(mesh, k) and k / 3 == index and corner_of(mesh, k) == corner
-  prove are_linked(mesh, k, fans.smallest_in_set(k))
-  unfold are_linked(mesh, k, fans.smallest_in_set(k))
-}
-
 proof fn leaders_stand_for_fans(
   faces: [Int],
   fans: UnionFind,
@@ -226,24 +181,11 @@ proof fn leaders_stand_for_fans(
   claim stand_for_fans(faces, mesh.triangles, mesh.points[corner])
 
   p = mesh.points[corner]
-  prove every i: Int { is_around(mesh.triangles, p, i) == has_tip(mesh, i, corner) }
-  prove every k in 0..faces.size { leads_fan(fans, mesh, faces[k], corner) }
   prove every k in 0..faces.size {
     every j in 0..k { not in_one_fan(mesh.triangles, p, faces[j], faces[k]) }
   } by {
     sets_are_apart(fans, mesh, edges, corner, faces[j], faces[k])
   }
-
-  prove every i in 0..mesh.triangles.size {
-    if is_around(mesh.triangles, p, i) {
-      any face in faces { in_one_fan(mesh.triangles, p, i, face) }
-    }
-  } by {
-    leader_is_in_fan(fans, mesh, i, corner)
-    prove faces.has(fan_of(fans, mesh, i, corner) / 3)
-  }
-
-  unfold stand_for_fans(faces, mesh.triangles, p)
 }
 
 proof fn single_fans_are_unpinched(mesh: Mesh, firsts: [List<Int>]) {
@@ -265,9 +207,5 @@ proof fn single_fans_are_unpinched(mesh: Mesh, firsts: [List<Int>]) {
   } by {
     corner = mesh.corner_id(i, p)
     prove 0 <= corner < firsts.size and mesh.points[corner] == p
-    unfold stand_for_fans(firsts[corner], mesh.triangles, p)
-    prove firsts[corner].size == 1
-    prove in_one_fan(mesh.triangles, p, i, firsts[corner][0])
-    prove in_one_fan(mesh.triangles, p, j, firsts[corner][0])
   }
 }

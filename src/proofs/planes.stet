@@ -66,9 +66,7 @@ proof fn meeting_is_within_edge(p: Point, q: Point, t: Triangle, m: Meeting, axi
   claim not are_beyond_edge(p, q, t, axis)
 
   turns_balance(segment(p, q), t, m, t.a, t.b, axis)
-  prove turns(t.a, t.b, t, axis) == weights(0, 0, normal_along(t.a, t.b, t.c, axis))
   mean_keeps_sign(m.u, turns(t.a, t.b, segment(p, q), axis))
-  sign_of_product(m.v.c, normal_along(t.a, t.b, t.c, axis))
 }
 
 // From here on, the segment's ends are given by their weights on the triangle, `from` and `to`.
@@ -115,10 +113,6 @@ proof fn areas_cross(p: Point, q: Point, t: Triangle, axis: Axis) {
 
 proof fn scaling_keeps_signs(w: Weights, k: Int) {
   claim if have_one_sign(w.times(k)) { have_one_sign(w) }
-
-  sign_of_product(k, w.a)
-  sign_of_product(k, w.b)
-  sign_of_product(k, w.c)
 }
 
 // If neither end is inside, one is outside just one edge, and the segment enters through that.
@@ -129,8 +123,10 @@ proof fn ends_meet(p: Point, q: Point, t: Triangle, from: Weights, to: Weights) 
   claim meet(segment(p, q), t)
 
   if from.are_inside() {
+    // An end that's inside is itself a common point.
     prove Meeting { u: weights(from.total(), 0, 0), v: from }.is_in(segment(p, q), t)
   } else if to.are_inside() {
+    // So is the other.
     prove Meeting { u: weights(0, from.total(), 0), v: to }.is_in(segment(p, q), t)
   } else if is_first_alone(from) or is_first_alone(to) {
     enters_at_edge(from, to)
@@ -157,7 +153,7 @@ proof fn enters_at_edge(from: Weights, to: Weights) {
   if is_first_alone(from) {
     passes_between_corners(from, to)
   } else {
-    passes_between_corners(to, from)
+    passes_between_corners(to, from)  // The segment can be followed either way.
   }
 }
 
@@ -167,14 +163,6 @@ proof fn passes_between_corners(from: Weights, to: Weights) {
   require is_first_alone(from) and to.a >= 0
 
   claim cross(from, to).b >= 0 and cross(from, to).c <= 0
-
-  Weights { a, b, c } = cross(from, to)
-  prove b - c == from.total() * (to.a - from.a)
-  prove a - c == from.total() * (from.b - to.b)
-  prove b - a == from.total() * (from.c - to.c)
-  prove b > c
-  prove if to.b >= 0 { c <= 0 } else { a > c }
-  prove if to.c >= 0 { b >= 0 } else { b > a }
 }
 
 proof fn blend_meets(p: Point, q: Point, t: Triangle, from: Weights, to: Weights, j: Int, k: Int) {
@@ -183,7 +171,6 @@ proof fn blend_meets(p: Point, q: Point, t: Triangle, from: Weights, to: Weights
 
   claim meet(segment(p, q), t)
 
-  m = Meeting { u: weights(j * from.total(), k * from.total(), 0), v: blend(j, from, k, to) }
   blend_balances(
     segment(p, q),
     t,
@@ -192,8 +179,6 @@ proof fn blend_meets(p: Point, q: Point, t: Triangle, from: Weights, to: Weights
     k,
     Meeting { u: weights(0, from.total(), 0), v: to },
   )
-  prove m.u.are_inside()
-  prove m.is_in(segment(p, q), t)
 }
 
 proof fn blend_balances(s: Triangle, t: Triangle, j: Int, m: Meeting, k: Int, n: Meeting) {

@@ -1,11 +1,5 @@
 part of rays
 
-proof fn reversal_changes_side(from: Point, to: Point, p: Point) {
-  claim nudged_side(to, from, p) == -nudged_side(from, to, p)
-
-  prove normal_x(to, from, p) == -normal_x(from, to, p)
-}
-
 // The areas into which the ray cuts t, as it's seen along x.
 spec fn areas(t: Triangle, p: Point) -> Weights {
   Weights { a: normal_x(t.b, t.c, p), b: normal_x(t.c, t.a, p), c: normal_x(t.a, t.b, p) }
@@ -31,7 +25,6 @@ proof fn crossing_is_on_ray(start: Point, t: Triangle) {
   claim crossing_point(start, t).are_inside() and is_on_ray(crossing_point(start, t), t, start)
 
   unfold crosses(start, t)
-  unfold crossing_point(start, t)
   areas_are_level(start, t)
 }
 
@@ -60,9 +53,6 @@ proof fn piercing_crosses(start: Point, t: Triangle, w: Weights) {
   ratio_keeps_sign(w.total(), areas(t, start).a, w.a, whole)
   ratio_keeps_sign(w.total(), areas(t, start).b, w.b, whole)
   ratio_keeps_sign(w.total(), areas(t, start).c, w.c, whole)
-  distance = w.dot(t.a.x, t.b.x, t.c.x) - w.total() * start.x
-  ratio_keeps_sign(w.total(), determinant(t.a, t.b, t.c, start), distance, -whole)
-  unfold crosses(start, t)
 }
 
 pub proof fn crossed_box_is_on_ray(start: Point, t: Triangle) {
@@ -99,23 +89,8 @@ proof fn tree_has_crossings(tree: Tree, triangles: [Triangle], start: Point, nea
   prove nearby.count(id => crosses_at(start, triangles, id)) == tree.entries().count(
     entry => entry.bounds.touches(ray_from(start)) and crosses_at(start, triangles, entry.id)
   )
-  prove nearby.count(id => crosses_at(start, triangles, id)) == all.count(
-    entry => entry.bounds.touches(ray_from(start)) and crosses_at(start, triangles, entry.id)
-  )
-  prove nearby.count(id => crosses_at(start, triangles, id))
-    == all.count(entry => crosses_at(start, triangles, entry.id))
-  prove all.map(entry => crosses_at(start, triangles, entry.id))
-    == triangles.map(t => crosses(start, t))
 }
 
 proof fn flip_keeps_crossing(start: Point, t: Triangle) {
   claim crosses(start, t.flipped()) == crosses(start, t)
-
-  reversal_changes_side(t.a, t.b, start)
-  reversal_changes_side(t.b, t.c, start)
-  reversal_changes_side(t.c, t.a, start)
-  prove normal_x(t.a, t.c, t.b) == -normal_x(t.a, t.b, t.c)
-  prove determinant(t.a, t.c, t.b, start) == -determinant(t.a, t.b, t.c, start)
-  unfold crosses(start, t)
-  unfold crosses(start, t.flipped())
 }

@@ -18,7 +18,6 @@ proof fn one_side_misses(s: Triangle, t: Triangle) {
   } by {
     heights_balance(s, t, m, t.a, t.b, t.c)
     prove heights(t.a, t.b, t.c, t) == weights(0, 0, 0)
-    mean_keeps_sign(m.u, heights(t.a, t.b, t.c, s))
   }
 }
 
@@ -99,10 +98,6 @@ proof fn either_sign_meets(s: Triangle, u: Weights, t: Triangle, v: Weights) {
   claim if never_disagree(u) and never_disagree(v) and u.total() != 0 { meet(s, t) }
 
   if never_disagree(u) and never_disagree(v) and u.total() != 0 {
-    if u.total() > 0 {
-      prove Meeting { u, v }.is_in(s, t)
-    } else {
-      prove Meeting { u: u.times(-1), v: v.times(-1) }.is_in(s, t)
-    }
+    prove if u.total() < 0 { Meeting { u: u.times(-1), v: v.times(-1) }.is_in(s, t) }
   }
 }

@@ -17,12 +17,6 @@ proof fn links_chain(triangles: [Triangle], i: Int, j: Int, k: Int) {
   claim if are_linked(triangles, i, j) and are_linked(triangles, j, k) {
     are_linked(triangles, i, k)
   }
-
-  unfold are_linked(triangles, i, i)
-  unfold are_linked(triangles, i, j)
-  unfold are_linked(triangles, j, i)
-  unfold are_linked(triangles, j, k)
-  unfold are_linked(triangles, i, k)
 }
 
 spec fn only_links(sides: UnionFind, triangles: [Triangle]) -> Bool {
@@ -52,18 +46,6 @@ spec fn is_symmetric(sides: UnionFind, count: Int) -> Bool {
       if are_joined(sides, j, k) { are_joined(sides, opposite(j), opposite(k)) }
     }
   }
-}
-
-proof fn link_reaches(sides: UnionFind, triangles: [Triangle], a: Int, b: Int, k: Int) {
-  require only_links(sides, triangles), are_linked(triangles, a, b)
-  require 0 <= a < 2 * triangles.size, 0 <= b < 2 * triangles.size, 0 <= k < 2 * triangles.size
-
-  claim if are_joined(sides, k, a) { are_linked(triangles, k, sides.smallest_in_set(b)) }
-
-  links_chain(triangles, a, sides.smallest_in_set(a), a)
-  links_chain(triangles, k, sides.smallest_in_set(a), a)
-  links_chain(triangles, k, a, b)
-  links_chain(triangles, k, b, sides.smallest_in_set(b))
 }
 
 // The side of the second face that the first one's front runs on into.
@@ -105,16 +87,8 @@ proof fn edge_links(mesh: Mesh, edges: Edges, edge: Edge, first: Int, second: In
   claim are_linked(mesh.triangles, 2 * first, across)
   claim are_linked(mesh.triangles, 2 * first + 1, opposite(across))
 
-  prove edge.is_in(mesh)
   (p, q) = (mesh.points[edge.low], mesh.points[edge.high])
-  prove are_neighbors(mesh.triangles, first, second, p, q)
-  prove along(mesh.triangles, p, q).has(first) and along(mesh.triangles, p, q).has(second)
   crossing_is_right(mesh, edge, first, second, p, q)
-  prove in_one_shell(mesh.triangles, first, second)
-  prove are_one_side(mesh.triangles, 2 * first, across)
-  prove are_one_side(mesh.triangles, 2 * first + 1, opposite(across))
-  unfold are_linked(mesh.triangles, 2 * first, across)
-  unfold are_linked(mesh.triangles, 2 * first + 1, opposite(across))
 }
 
 // What the label of a face's two sides says about it.
@@ -141,17 +115,6 @@ proof fn labels_are_right(labels: [Size], sides: UnionFind, triangles: [Triangle
     0 <= index < triangles.size
 
   claim is_labeled(labels, triangles, index)
-
-  (front, back) = (sides.smallest_in_set(2 * index), sides.smallest_in_set(2 * index + 1))
-  prove are_joined(sides, 2 * index, front) and are_joined(sides, 2 * index + 1, back)
-  prove are_joined(sides, 2 * index + 1, opposite(front))
-  prove are_joined(sides, 2 * index, opposite(back))
-  prove back <= opposite(front) and front <= opposite(back)
-  links_chain(triangles, 2 * index, front, 2 * index)
-  links_chain(triangles, 2 * index + 1, back, 2 * index + 1)
-  links_chain(triangles, 2 * index, front, 2 * index + 1)
-  unfold are_linked(triangles, front, 2 * index)
-  unfold are_linked(triangles, 2 * index, 2 * index + 1)
 }
 
 spec fn labels_neighbors(labels: [Size], triangles: [Triangle]) -> Bool {

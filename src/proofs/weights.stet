@@ -32,7 +32,7 @@ proof fn heights_balance(s: Triangle, t: Triangle, m: Meeting, p: Point, q: Poin
 proof fn turns_balance(s: Triangle, t: Triangle, m: Meeting, p: Point, q: Point, axis: Axis) {
   require balance(s, m.u, t, m.v)
 
-  claim mean(m.u, turns(p, q, s, axis)) == mean(m.v, turns(p, q, t, axis)) by { cases axis }
+  claim mean(m.u, turns(p, q, s, axis)) == mean(m.v, turns(p, q, t, axis))
 }
 
 // The areas into which p cuts t, as it's seen along an axis.
@@ -49,13 +49,7 @@ proof fn areas_balance(t: Triangle, p: Point, axis: Axis) {
   require determinant(t.a, t.b, t.c, p) == 0
 
   spec whole = normal_along(t.a, t.b, t.c, axis)
-  claim balance(triangle_of(p, p, p), weights(whole, 0, 0), t, areas(t, p, axis)) by { cases axis }
-}
-
-proof fn scaling_balances(s: Triangle, u: Weights, t: Triangle, v: Weights, k: Int) {
-  require balance(s, u, t, v)
-
-  claim balance(s, u.times(k), t, v.times(k))
+  claim balance(triangle_of(p, p, p), weights(whole, 0, 0), t, areas(t, p, axis))
 }
 
 proof fn sign_of_product(m: Int, n: Int) { claim sign_of(m * n) == sign_of(m) * sign_of(n) }
@@ -71,5 +65,4 @@ proof fn meeting_is_mutual(s: Triangle, t: Triangle) {
   claim meet_elsewhere(s, t) == meet_elsewhere(t, s)
 
   prove every m: Meeting { m.is_in(s, t) == Meeting { u: m.v, v: m.u }.is_in(t, s) }
-  prove every m: Meeting { m.is_in(t, s) == Meeting { u: m.v, v: m.u }.is_in(s, t) }
 }
