@@ -121,7 +121,7 @@ proof fn shells_add_up(triangles: [Triangle], shell_of: [Int], count: Int) {
   claim six_volume_of(triangles)
     == range_list(0, count).sum(shell => shell_volume(triangles, shell_of, shell))
 
-  if triangles.size == 0 {} else {
+  if triangles.size > 0 {
     n = triangles.size - 1
     shells_add_up(triangles[..n], shell_of[..n], count)
     prove every shell in 0..count {
