@@ -1,6 +1,5 @@
 // Checks whole audits of slanted shells, whose nesting can be told without a ray. The proofs take
 // it on trust that odd crossings mean inside, and that a positive volume means facing out.
-import arrays
 import big { Integer }
 import random
 import ./audit
@@ -61,7 +60,8 @@ fn random_tetrahedra(edit rng: random.Rng) -> List<Corners> {
     is_filler = attempt < 10
     host = if is_filler { placed.last() else room } else { rng.choice(placed + [room]) else room }
     near = if is_filler or rng.chance(0.5) { [0, 1, 2, 3] } else { [rng.below(4); 4] }
-    var corners = arrays.map(near, corner => point_near(host, corner, edit rng))
+    var corners = host
+    for i, corner in near { corners[i] = point_near(host, corner, edit rng) }
     if six_volume(corners) < 0 { corners.swap(0, 1) }
     if six_volume(corners) > 0 and placed.all(other => are_clear(other, corners)) {
       placed.push(corners)
