@@ -38,7 +38,14 @@ pub fn Triangle.third(self, p: Point, q: Point) -> Point {
 }
 
 // Returns the same triangle, facing the other way.
-pub fn Triangle.flipped(self) -> Triangle { Triangle { a: @a, b: @c, c: @b } }
+pub fn Triangle.flipped(self) -> Triangle {
+  claim every p: Point { result.has_corner(p) == @has_corner(p) }
+  claim every p: Point {
+    determinant(result.a, result.b, result.c, p) == -determinant(@a, @b, @c, p)
+  }
+
+  Triangle { a: @a, b: @c, c: @b }
+}
 
 pub fn Triangle.flipped_if(self, should_flip: Bool) -> Triangle {
   if should_flip { @flipped() } else { self }
