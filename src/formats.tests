@@ -41,6 +41,17 @@ test "several solids in a file make one model" {
   expect parse(text_stl + text_stl) == [triangle, triangle]
 }
 
+test "facets on the line of a solid's name aren't skipped" {
+  one_line = text_stl.replace("\n", " ")
+  expect parse(text_stl.trim_end() + one_line) fails Unreadable { place: "line 9", .. }
+  expect parse(one_line.replace("endsolid", "\nendsolid")) fails Unreadable { place: "line 1", .. }
+}
+
+test "a solid's name may have STL's own words in it" {
+  name = each("facet normal test", "outer loop", "vertex 1 2 3", "bendfacet.stl", "solid")
+  expect parse(text_stl.replace("part 7", name)) == [triangle]
+}
+
 test "a flaw in text STL is reported with its place" {
   (from, to, place, flaw) = each(
     ("vertex 0 1 0", "vertex 0 1.5 0", "line 6", Flaw.bad_coordinate),
