@@ -47,6 +47,23 @@ test "facets on the line of a solid's name aren't skipped" {
   expect parse(one_line.replace("endsolid", "\nendsolid")) fails Unreadable { place: "line 1", .. }
 }
 
+test "whichever lines of text STL run together, it's read in full or refused" {
+  lines = text_stl.repeat(3).lines()
+  (first, gap) = (each(0..lines.size), each(" ", "\t", ""))
+  last = each(first..lines.size)
+  var text = ""
+  for index, line in lines {
+    text.add("{line}{if first <= index < last { gap } else { "\n" }}")
+  }
+
+  triangles = parse(text) catch _ {
+    expect first < last
+    return
+  }
+
+  expect triangles == [triangle, triangle, triangle]
+}
+
 test "a solid's name may have STL's own words in it" {
   name = each("facet normal test", "outer loop", "vertex 1 2 3", "bendfacet.stl", "solid")
   expect parse(text_stl.replace("part 7", name)) == [triangle]
