@@ -35,3 +35,4 @@
 - An OBJ face has to be a triangle of earlier vertices. Lines and points are ignored, and free-form
   surfaces and unknown statements are refused.
 - An STL file that ends partway through a solid is refused. Several solids in one file make one model.
+- Each statement of a text STL file needs a line of its own. A name that holds a facet is refused.

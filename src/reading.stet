@@ -9,6 +9,7 @@ pub table Flaw   | message: Str {
   unknown_vertex | "a corner has to be the number of an earlier vertex"
   not_obj        | "this isn't a line of an OBJ model made of triangles"
   out_of_order   | "this line doesn't belong here in an STL model"
+  facet_in_name  | "each statement of an STL model has to be on a line of its own"
   no_endsolid    | "the STL model is cut short, since it has no endsolid"
   wrong_size     | "the input isn't text, and its size is wrong for a binary STL model"
 }

@@ -13,6 +13,7 @@ pub fn parse_text(bytes: [u8]) -> List<Triangle> {
     words = lowered.words().list()
     match (stage, words[..]) {
       (_, []) => {}
+      (_, ["solid" | "endsolid", ..]) if holds_facet(lowered) => fail Flaw.facet_in_name
       (:outside, ["solid", ..]) => stage = :solid
       (:solid, ["facet", "normal", _, _, _]) => stage = :facet
       (:facet, ["outer", "loop"]) => stage = :in_loop
@@ -36,6 +37,10 @@ pub fn parse_text(bytes: [u8]) -> List<Triangle> {
 
   triangles
 }
+
+// The rest of a solid's first or last line is its name, which is skipped. A part of a facet there
+// would leave the lines after it out of order, but a whole one would be lost without a trace.
+fn holds_facet(line: [u8]) -> Bool { line.contains("endloop") and line.contains("endfacet") }
 
 // STL has no comments, so they go in the solid's name. The triangles have to have area.
 pub fn write_text<E>(triangles: [Triangle], comments: [Text], add: fn([u8]) fails E) {
