@@ -45,6 +45,9 @@ expect_text before.obj '# volume: 1/6'
 cat closed.obj | expect_exit 0 "$PROGRAM" --out piped.obj
 cmp piped.obj before.obj
 
+"$PROGRAM" closed.obj --out /dev/stdout 2> report | expect_exit 0 "$PROGRAM"
+expect_text out 'volume: 1/6'
+
 expect_exit 2 "$PROGRAM" missing
 expect_text err 'no such file or folder'
 
