@@ -48,6 +48,28 @@ cmp piped.obj before.obj
 "$PROGRAM" closed.obj --out /dev/stdout 2> report | expect_exit 0 "$PROGRAM"
 expect_text out 'volume: 1/6'
 
+# However --out leads to standard output, the model and the report each arrive whole, and apart.
+ln -s /dev/stdout stdout.obj
+"$PROGRAM" closed.obj --out model.obj > whole_report
+for name in /dev/stdout /dev/fd/1 /dev/fd/3 stdout.obj; do
+  "$PROGRAM" closed.obj --out "$name" 3>&1 2> report | cmp - model.obj
+  cmp report whole_report
+done
+
+for name in /dev/stdout /dev/fd/1 /dev/fd/3 stdout.obj printed.obj; do
+  "$PROGRAM" closed.obj --out "$name" > printed.obj 3>&1 2> report
+  cmp printed.obj model.obj
+  cmp report whole_report
+done
+
+# Faults don't go where a model is expected either.
+expect_exit 1 "$PROGRAM" open.obj --out /dev/stdout
+test ! -s out
+expect_text err 'not a solid: 3 faults'
+
+"$PROGRAM" closed.obj --out /dev/null > /dev/null 2> err
+test ! -s err
+
 expect_exit 2 "$PROGRAM" missing
 expect_text err 'no such file or folder'
 
