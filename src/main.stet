@@ -2,7 +2,7 @@
 import cli
 import io
 import system
-import ./audit { Solid }
+import ./audit { Solid, Verdict }
 import ./formats
 import ./geometry { Triangle }
 import ./report
@@ -55,6 +55,22 @@ fn save(solid: Solid, file: Path, file_name: Str) {
   }
 }
 
+// A terminal or /dev/null doesn't count, since no model is read back from those.
+fn is_stdout(out: Path) -> Bool {
+  (some(target), some(stdout)) = (io.stat(out), io.stat("/dev/stdout")) else return false
+  target.is_same_file(stdout) and target.kind != :char_device
+}
+
+fn print_report(verdict: Verdict, to_stderr: Bool) {
+  if to_stderr {
+    report.write(verdict, piece => {
+      if Stderr.write(piece) is :failed(reason) { fail io.error("standard error", reason) }
+    })
+  } else {
+    io.with_stdout(add => report.write(verdict, add))
+  }
+}
+
 fn run(options: Options) -> u8 {
   // The model that's audited is the one that was read, and only its solid is saved.
   claim before audit.examine(triangles) {
@@ -75,8 +91,14 @@ fn run(options: Options) -> u8 {
   }
 
   verdict = audit.examine(read_model(options))
+
+  // This is asked before the save, which may replace the file.
+  prints_model = (options.out is some(out) and is_stdout(out.path())) catch e {
+    fail Failure.write_failed("the model wasn't saved: {e}")
+  }
+
   if verdict is :solid(solid) and options.out is some(out) { save(solid, out.path(), out.text()) }
-  io.with_stdout(add => report.write(verdict, add)) catch e {
+  print_report(verdict, to_stderr: prints_model) catch e {
     fail Failure.write_failed("the report is incomplete: {e}")
   }
 
