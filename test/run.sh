@@ -70,6 +70,9 @@ expect_text err 'not a solid: 3 faults'
 "$PROGRAM" closed.obj --out /dev/null > /dev/null 2> err
 test ! -s err
 
+ln -s loop.obj loop.obj
+expect_exit 3 "$PROGRAM" closed.obj --out loop.obj
+
 expect_exit 2 "$PROGRAM" missing
 expect_text err 'no such file or folder'
 
