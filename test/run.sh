@@ -73,6 +73,13 @@ test ! -s err
 ln -s loop.obj loop.obj
 expect_exit 3 "$PROGRAM" closed.obj --out loop.obj
 
+# An --out that can't be written exits with 3, whatever the reason, and however the model came.
+for name in loop.obj loop.obj/a "$(printf '%0300d' 0)" missing/a closed.obj/a . /dev/full; do
+  expect_exit 3 "$PROGRAM" --out "$name" closed.obj
+  expect_exit 3 "$PROGRAM" --out "$name" < closed.obj
+  cat closed.obj | expect_exit 3 "$PROGRAM" --out "$name"
+done
+
 expect_exit 2 "$PROGRAM" missing
 expect_text err 'no such file or folder'
 
