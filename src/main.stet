@@ -21,20 +21,22 @@ Options is cli.Cli { file as "FILE", out as "-o --out OUT" }
 // Each case holds the message for the user.
 type Failure = bad_input(Text) | write_failed(Text)
 
-fn read_model(options: Options) -> List<Triangle> {
-  bytes = read_input(options.file?.path(), options.out?.path()) catch io.Error(e) {
-    fail Failure.bad_input("{e}")
-  }
+// Returns what `--out` leads to, if anything is there yet.
+fn find_target(out: Path?) -> io.Stat? {
+  io.stat(try out) catch e { fail Failure.write_failed("the model can't be saved: {e}") }
+}
 
+fn read_model(file: Path?, target: io.Stat?) -> List<Triangle> {
+  bytes = read_input(file, target) catch io.Error(e) { fail Failure.bad_input("{e}") }
   formats.parse(bytes) catch e { fail Failure.bad_input("{e.place}: {e.flaw.message}") }
 }
 
 // After `< model.obj`, standard input is a file too.
-fn read_input(file: Path?, out: Path?) -> List<u8> {
+fn read_input(file: Path?, target: io.Stat?) -> List<u8> {
   if file is some(path) {
-    refuse_to_overwrite(io.stat(path), out)
+    refuse_to_overwrite(io.stat(path), target)
   } else if io.open_stdin() is some(redirected) {
-    refuse_to_overwrite(redirected.stat(), out)
+    refuse_to_overwrite(redirected.stat(), target)
     return redirected.read_all()
   }
 
@@ -42,11 +44,9 @@ fn read_input(file: Path?, out: Path?) -> List<u8> {
 }
 
 // The saved model has only triangles, so saving over the input could lose its names and textures.
-fn refuse_to_overwrite(input: io.Stat?, out: Path?) {
-  (some(source), some(path)) = (input, out) else return
-  if io.stat(path) is some(target) and target.is_same_file(source) {
-    fail Failure.bad_input("--out names the input file")
-  }
+fn refuse_to_overwrite(source: io.Stat?, target: io.Stat?) {
+  (some(input), some(out)) = (source, target) else return
+  if out.is_same_file(input) { fail Failure.bad_input("--out names the input file") }
 }
 
 fn save(solid: Solid, file: Path, file_name: Str) {
@@ -56,13 +56,15 @@ fn save(solid: Solid, file: Path, file_name: Str) {
 }
 
 // A terminal or /dev/null doesn't count, since no model is read back from those.
-fn is_stdout(out: Path) -> Bool {
-  (some(target), some(stdout)) = (io.stat(out), io.stat("/dev/stdout")) else return false
-  target.is_same_file(stdout) and target.kind != :char_device
+fn is_stdout(target: io.Stat) -> Bool {
+  target.kind != :char_device
+    and io.stat("/dev/stdout") is some(stdout)
+    and target.is_same_file(stdout)
 }
 
-fn print_report(verdict: Verdict, to_stderr: Bool) {
-  if to_stderr {
+// If the model goes to standard output, the report mustn't be mixed into it.
+fn print_report(verdict: Verdict, target: io.Stat?) {
+  if target is some(out) and is_stdout(out) {
     report.write(verdict, piece => {
       if Stderr.write(piece) is :failed(reason) { fail io.error("standard error", reason) }
     })
@@ -74,7 +76,7 @@ fn print_report(verdict: Verdict, to_stderr: Bool) {
 fn run(options: Options) -> u8 {
   // The model that's audited is the one that was read, and only its solid is saved.
   claim before audit.examine(triangles) {
-    any read_model(_) returned model { model == triangles }
+    any read_model(_, _) returned model { model == triangles }
   }
 
   claim before save(solid, _, _) {
@@ -90,15 +92,10 @@ fn run(options: Options) -> u8 {
     }
   }
 
-  verdict = audit.examine(read_model(options))
-
-  // This is asked before the save, which may replace the file.
-  prints_model = (options.out is some(out) and is_stdout(out.path())) catch e {
-    fail Failure.write_failed("the model wasn't saved: {e}")
-  }
-
+  target = find_target(options.out?.path())
+  verdict = audit.examine(read_model(options.file?.path(), target))
   if verdict is :solid(solid) and options.out is some(out) { save(solid, out.path(), out.text()) }
-  print_report(verdict, to_stderr: prints_model) catch e {
+  print_report(verdict, target) catch e {
     fail Failure.write_failed("the report is incomplete: {e}")
   }
 
