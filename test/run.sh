@@ -39,6 +39,14 @@ expect_exit 2 "$PROGRAM" --out closed.obj < closed.obj
 expect_text err '--out names the input file'
 cmp closed.obj before.obj
 
+expect_exit 2 "$PROGRAM" --out closed.obj <> closed.obj
+cmp closed.obj before.obj
+
+{ echo 'a line for the shell'; cat closed.obj; } > headed.obj
+{ read -r _; expect_exit 2 "$PROGRAM" --out headed.obj; } < headed.obj
+expect_text err '--out names the input file'
+expect_text headed.obj 'a line for the shell'
+
 # Any other file can be saved from standard input, whether that's a file or a pipe.
 expect_exit 0 "$PROGRAM" --out before.obj < closed.obj
 expect_text before.obj '# volume: 1/6'
