@@ -31,22 +31,20 @@ fn read_model(file: Path?, target: io.Stat?) -> List<Triangle> {
   formats.parse(bytes) catch e { fail Failure.bad_input("{e.place}: {e.flaw.message}") }
 }
 
-// After `< model.obj`, standard input is a file too.
+// The saved model has only triangles, so saving over the input could lose its names and textures.
+// A terminal or a socket can be both, since what's written there doesn't replace what's read.
 fn read_input(file: Path?, target: io.Stat?) -> List<u8> {
-  if file is some(path) {
-    refuse_to_overwrite(io.stat(path), target)
-  } else if io.open_stdin() is some(redirected) {
-    refuse_to_overwrite(redirected.stat(), target)
-    return redirected.read_all()
+  if target is some(out)
+      and out.kind is not :char_device | :socket
+      and leads_to(file else "/dev/stdin", out) {
+    fail Failure.bad_input("--out names the input file")
   }
 
   io.reader_or_stdin(file).read_all()
 }
 
-// The saved model has only triangles, so saving over the input could lose its names and textures.
-fn refuse_to_overwrite(source: io.Stat?, target: io.Stat?) {
-  (some(input), some(out)) = (source, target) else return
-  if out.is_same_file(input) { fail Failure.bad_input("--out names the input file") }
+fn leads_to(path: Path, target: io.Stat) -> Bool {
+  io.stat(path) is some(found) and found.is_same_file(target)
 }
 
 fn save(solid: Solid, file: Path, file_name: Str) {
@@ -55,16 +53,10 @@ fn save(solid: Solid, file: Path, file_name: Str) {
   }
 }
 
-// A terminal or /dev/null doesn't count, since no model is read back from those.
-fn is_stdout(target: io.Stat) -> Bool {
-  target.kind != :char_device
-    and io.stat("/dev/stdout") is some(stdout)
-    and target.is_same_file(stdout)
-}
-
-// If the model goes to standard output, the report mustn't be mixed into it.
+// If the model goes to standard output, the report mustn't be mixed into it. A terminal or
+// /dev/null doesn't count, since no model is read back from those.
 fn print_report(verdict: Verdict, target: io.Stat?) {
-  if target is some(out) and is_stdout(out) {
+  if target is some(out) and out.kind != :char_device and leads_to("/dev/stdout", out) {
     report.write(verdict, piece => {
       if Stderr.write(piece) is :failed(reason) { fail io.error("standard error", reason) }
     })
