@@ -35,3 +35,33 @@ test "copes with boxes at every scale" {
   tree = Tree.new(List.filled_by(spots.size, id => Entry { id, bounds: Bounds.at(spots[id]) }))
   for id, spot in spots { expect tree.touching(Bounds.at(spot)) == [id] }
 }
+
+fn Tree.boxes_tried(self, target: Bounds) -> Int {
+  match self {
+    :leaf(entries) => entries.size
+    :branch(bounds, left, right) => if bounds.touches(target) {
+      1 + left.boxes_tried(target) + right.boxes_tried(target)
+    } else {
+      1
+    }
+  }
+}
+
+// The mean number of boxes that are tried in a search for one of these.
+fn search_cost(boxes: [Bounds]) -> Int {
+  tree = Tree.new(List.filled_by(boxes.size, id => Entry { id, bounds: boxes[id] }))
+  boxes.sum(target => tree.boxes_tried(target)) / boxes.size
+}
+
+// The tests below have 4,096 boxes that don't touch. A perfect tree would try 24 for each search.
+const max_search_cost = 48
+
+test "pins of uneven height are quick to search" {
+  var rng = random.new(1)
+  pins = List.filled_by(4096, i => {
+    (x, y) = (2 * (i % 64), 2 * (i / 64))
+    Bounds { low: point(x, y, 0), high: point(x + 1, y + 1, 1 + rng.below(1_000_000)) }
+  })
+
+  expect search_cost(pins) <= max_search_cost
+}
