@@ -65,3 +65,26 @@ test "pins of uneven height are quick to search" {
 
   expect search_cost(pins) <= max_search_cost
 }
+
+// Returns a random stretch of the `index`th cell in a row of cells of this size.
+fn random_span(index: Int, size: Int, edit rng: random.Rng) -> (Int, Int) {
+  (a, b) = (rng.below(size), rng.below(size))
+  (index * size + min(a, b), index * size + max(a, b))
+}
+
+fn spanning(x: (Int, Int), y: (Int, Int), z: (Int, Int)) -> Bounds {
+  Bounds { low: point(x.0, y.0, z.0), high: point(x.1, y.1, z.1) }
+}
+
+test "a grid of boxes is quick to search, whatever its proportions and theirs" (seed: Int) {
+  var rng = random.new(seed)
+  (x_bits, xy_bits) = random_span(0, 13, edit rng)
+  sizes = List.filled_by(3, _ => 1 << rng.below(50))
+  boxes = List.filled_by(4096, i => {
+    x = random_span(i % (1 << x_bits), sizes[0], edit rng)
+    y = random_span((i % (1 << xy_bits)) >> x_bits, sizes[1], edit rng)
+    spanning(x, y, random_span(i >> xy_bits, sizes[2], edit rng))
+  })
+
+  expect search_cost(boxes) <= max_search_cost
+}
