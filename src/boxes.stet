@@ -48,9 +48,10 @@ pub spec fn Bounds.covers(self, other: Bounds) -> Bool {
 
 fn Bounds.extent(self, axis: Axis) -> i128 { i128(@high.along(axis)) - @low.along(axis) }
 
-// This only guides how the tree is split, so it needn't be exact.
-fn Bounds.middle(self) -> Point {
-  point(@low.x / 2 + @high.x / 2, @low.y / 2 + @high.y / 2, @low.z / 2 + @high.z / 2)
+type End = low | high
+
+fn Bounds.corner(self, end: End) -> Point {
+  if end == :low { @low } else { @high }
 }
 
 pub data Entry { id: Int, bounds: Bounds }
@@ -87,28 +88,33 @@ pub spec fn Tree.is_sound(self) -> Bool {
   }
 }
 
-// Each level halves the spread of the entries along one axis, so there are fewer than 200 levels.
+// Each level halves the spread of one of the boxes' six sides, so there are fewer than 400 levels.
 pub fn Tree.new(take entries: List<Entry>) -> Tree {
   claim result.is_sound()
   claim every entry: Entry { result.holds(entry) == (old entries).has(entry) }
   claim is_permutation(result.entries(), old entries)
 
   if entries.size <= max_leaf_size { return :leaf(entries) }
-  (axis, cut) = choose_cut(entries) else return :leaf(entries)
+  cut = choose_cut(entries) else return :leaf(entries)
   bounds = enclosing(entries)
-  (lower, upper) = divide(entries, axis, cut)
+  (lower, upper) = divide(entries, cut)
   :branch(bounds, Tree.new(lower), Tree.new(upper))
 }
 
-fn divide(take entries: List<Entry>, axis: Axis, cut: Int) -> (List<Entry>, List<Entry>) {
+// Divides boxes by where one of their ends is.
+type Cut { end: End, axis: Axis, at: Int }
+
+fn Cut.is_below(self, bounds: Bounds) -> Bool { @at < bounds.corner(@end).along(@axis) }
+
+fn divide(take entries: List<Entry>, cut: Cut) -> (List<Entry>, List<Entry>) {
   claim every entry: Entry {
     (result.0.has(entry) or result.1.has(entry)) == (old entries).has(entry)
   }
 
   claim is_permutation(result.0 + result.1, old entries)
 
-  lower = entries.filter(entry => entry.bounds.middle().along(axis) <= cut)
-  upper = entries.filter(entry => entry.bounds.middle().along(axis) > cut)
+  lower = entries.filter(entry => not cut.is_below(entry.bounds))
+  upper = entries.filter(entry => cut.is_below(entry.bounds))
   (lower, upper)
 }
 
@@ -122,18 +128,36 @@ fn enclosing(entries: [Entry]) -> Bounds {
   bounds
 }
 
-// Cuts halfway along the axis where the entries' middles are most spread out, which leaves some on
-// each side. Returns none if they all have the same middle.
-fn choose_cut(entries: [Entry]) -> (Axis, Int)? {
+// Cuts halfway through the entries' low or high ends, wherever those are most spread out, which
+// leaves some on each side. Returns none if all the boxes are the same.
+//
+// The spread is measured against the boxes' own length. Otherwise long boxes would be divided along
+// their length, where both halves overlap, and every search would have to try both.
+fn choose_cut(entries: [Entry]) -> Cut? {
   require entries.size > 0
 
-  var middles = Bounds.at(entries[0].bounds.middle())
-  for entry in entries { middles = middles.joined(Bounds.at(entry.bounds.middle())) }
-  if middles.low == middles.high { return none }
+  var best: Cut? = none, best_score = 0.0
+  for end in End.all {
+    corners = around_corners(entries, end)
+    for axis in Axis.all {
+      spread = corners.extent(axis)
+      score = F64(spread) / F64(entries.sum(entry => entry.bounds.extent(axis) + 1))
+      if score > best_score {
+        best = Cut { end, axis, at: corners.low.along(axis) + Int(spread / 2) }
+        best_score = score
+      }
+    }
+  }
 
-  (x, y, z) = (middles.extent(:x), middles.extent(:y), middles.extent(:z))
-  axis: Axis = if x >= y and x >= z { :x } else if y >= z { :y } else { :z }
-  (axis, middles.low.along(axis) + Int(middles.extent(axis) / 2))
+  best
+}
+
+fn around_corners(entries: [Entry], end: End) -> Bounds {
+  require entries.size > 0
+
+  var bounds = Bounds.at(entries[0].bounds.corner(end))
+  for entry in entries { bounds = bounds.joined(Bounds.at(entry.bounds.corner(end))) }
+  bounds
 }
 
 // Returns the ids of the entries that touch `target`, in no particular order.

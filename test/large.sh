@@ -40,6 +40,16 @@ code=0
 test "$code" = 1
 grep -q '^triangle 4: intersects triangles 960013, ' report
 
+# These pins are a million triangles. They take seconds, or minutes if the tree is split badly.
+awk 'BEGIN {
+  for (i = 0; i < 288 * 288; i++) {
+    x = 2 * (i % 288); y = 2 * int(i / 288)
+    print x, y, 0, x + 1, y + 1, 100 * (1 + (i * 7919) % (288 * 288))
+  }
+}' | boxes > pins.obj
+timeout 90 "$PROGRAM" pins.obj > report
+expect_line "volume: $((100 * 82944 * 82945 / 2))"
+
 # Of 5,000 cubes that are each inside the next, every other one is a cavity.
 awk 'BEGIN { for (i = 1; i <= 5000; i++) print -i, -i, -i, i, i, i }' | boxes | "$PROGRAM" > report
 expect_line 'shell 1: cavity in shell 2, 12 triangles starting at triangle 1, encloses 8'
