@@ -1,4 +1,4 @@
-fn grid_of(step: Str) -> Grid { Grid.read(step) else panic("expected a step") }
+import ./steps { grid_of }
 
 test "a step is shown without needless zeros" {
   (given, shown) = each(
