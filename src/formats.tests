@@ -1,9 +1,10 @@
 import big { Integer }
 import tasks
 import ./audit
-import ./geometry { point }
+import ./geometry { Triangle, point }
 import ./reading { Flaw, Unreadable }
 import ./shapes
+import ./steps { grid_of }
 
 const triangle = Triangle { a: point(0, 0, -3), b: point(10, 0, 0), c: point(0, 1, 0) }
 
@@ -31,14 +32,14 @@ fn binary_stl(x: F32) -> List<u8> {
 }
 
 test "each format is known by its contents" {
-  expect parse("v 0 0 -3\nv 10 0 0\nv 0 1 0\nf 1 2 3\n") == [triangle]
-  expect parse(text_stl) == [triangle]
-  expect parse("\u{feff}\n" + text_stl.upper_ascii().replace("\n", "\r\n")) == [triangle]
-  expect parse(binary_stl(-0.0)) == [triangle]
+  expect parse("v 0 0 -3\nv 10 0 0\nv 0 1 0\nf 1 2 3\n").triangles == [triangle]
+  expect parse(text_stl).triangles == [triangle]
+  expect parse("\u{feff}\n" + text_stl.upper_ascii().replace("\n", "\r\n")).triangles == [triangle]
+  expect parse(binary_stl(-0.0)).triangles == [triangle]
 }
 
 test "several solids in a file make one model" {
-  expect parse(text_stl + text_stl) == [triangle, triangle]
+  expect parse(text_stl + text_stl).triangles == [triangle, triangle]
 }
 
 test "facets on the line of a solid's name aren't skipped" {
@@ -56,17 +57,17 @@ test "whichever lines of text STL run together, it's read in full or refused" {
     text.add("{line}{if first <= index < last { gap } else { "\n" }}")
   }
 
-  triangles = parse(text) catch _ {
+  parsed = parse(text) catch _ {
     expect first < last
     return
   }
 
-  expect triangles == [triangle, triangle, triangle]
+  expect parsed.triangles == [triangle, triangle, triangle]
 }
 
 test "a solid's name may have STL's own words in it" {
   name = each("facet normal test", "outer loop", "vertex 1 2 3", "bendfacet.stl", "solid")
-  expect parse(text_stl.replace("part 7", name)) == [triangle]
+  expect parse(text_stl.replace("part 7", name)).triangles == [triangle]
 }
 
 test "a flaw in text STL is reported with its place" {
@@ -96,7 +97,7 @@ test "a binary coordinate is read exactly or refused, whatever its exponent" {
   whole = scaled.shr(150)
   bytes = binary_stl(F32.from_bits(u32((sign << 31) | (exponent << 23) | fraction)))
   if exponent < 255 and whole.shl(150) == scaled and whole.to_int() is some(x) {
-    expect parse(bytes) == [Triangle { ..triangle, a: point(x, 0, -3) }]
+    expect parse(bytes).triangles == [Triangle { ..triangle, a: point(x, 0, -3) }]
   } else {
     expect parse(bytes) fails Unreadable { place: "triangle 1", flaw: :bad_coordinate }
   }
@@ -106,7 +107,7 @@ test "each triangle of a binary file is read, in order" {
   var bytes = copy binary_stl(1.0)[..80]
   bytes.put_le32(3)
   for x in [1.0, 2.0, 3.0] { bytes.extend(binary_stl(F32(x))[84..]) }
-  expect parse(bytes).map(t => t.a.x) == [1, 2, 3]
+  expect parse(bytes).triangles.map(t => t.a.x) == [1, 2, 3]
 }
 
 test "a binary file has to be as long as it says" {
@@ -114,6 +115,29 @@ test "a binary file has to be as long as it says" {
   wrong_size = Unreadable { place: "end of input", flaw: :wrong_size }
   expect parse(bytes[..each(82..134)]) fails wrong_size
   expect parse(bytes + [0]) fails wrong_size
+}
+
+test "each format is snapped to a grid" {
+  input = each(
+    copy "v 0.75 0 -3\nv 10 0 0\nv 0 1 0\nf 1 2 3\n".bytes,
+    text_stl.replace("0 0 -3", "7.5E-1 0 -3").into_bytes(),
+    binary_stl(0.75),
+  )
+
+  snapped = Triangle { a: point(2, 0, -6), b: point(20, 0, 0), c: point(0, 2, 0) }
+  expect parse(input, grid_of("0.5")) == Parsed { triangles: [snapped], moved_count: 1 }
+  expect parse(input, grid_of("0.25")).moved_count == 0
+}
+
+test "on a grid, a coordinate that's too large or isn't finite is refused with its place" {
+  (word, x) = each(("1e19", F32(1e19)), ("-inf", -F32.infinity()), ("nan", F32.nan()))
+  (input, place) = each(
+    ("v 0 0 0\nv 0 0 {word}".into_bytes(), "line 2"),
+    (text_stl.replace("-3", word).into_bytes(), "line 4"),
+    (binary_stl(x), "triangle 1"),
+  )
+
+  expect parse(input, grid_of("1")) fails Unreadable { place, flaw: :beyond_grid }
 }
 
 const hollow: [u8] = embed "../examples/hollow.obj"
@@ -132,8 +156,8 @@ test "damaged input is refused or audited" (format: u8, changes: List<(u16, u8?)
   }
 
   _ = tasks.isolated(limits: tasks.Limits { cpu: :total(1s), memory: 1 << 28 }, () => {
-    triangles = parse(input) catch _ { return false }
-    audit.examine(triangles) is :solid(_)
+    parsed = parse(input) catch _ { return false }
+    audit.examine(parsed.triangles) is :solid(_)
   })
 }
 
@@ -147,7 +171,7 @@ fn written(triangles: [Triangle], file_name: Str) -> Text {
 test "what's written reads back exactly" (a: Int, b: Int) {
   if a == b { return }
   outward = shapes.cube(min(a, b), max(a, b))
-  expect parse(written(outward.map(t => t.flipped()), each("a.obj", "a.stl"))) == outward
+  expect parse(written(outward.map(t => t.flipped()), each("a.obj", "a.stl"))).triangles == outward
 }
 
 test "a written model has its volume and center of mass" {

@@ -28,7 +28,8 @@ fn find_target(out: Path?) -> io.Stat? {
 
 fn read_model(file: Path?, target: io.Stat?) -> List<Triangle> {
   bytes = read_input(file, target) catch io.Error(e) { fail Failure.bad_input("{e}") }
-  formats.parse(bytes) catch e { fail Failure.bad_input("{e.place}: {e.flaw.message}") }
+  parsed = formats.parse(bytes) catch e { fail Failure.bad_input("{e.place}: {e.flaw.message}") }
+  parsed.triangles
 }
 
 // The saved model has only triangles, so saving over the input could lose its names and textures.

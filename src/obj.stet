@@ -1,40 +1,38 @@
 // Wavefront OBJ, in which `v X Y Z` is a vertex, and `f A B C` is a face made of numbered vertices.
-import ./geometry { Point, Triangle }
+import ./geometry { Triangle }
+import ./grid { Grid }
 import ./mesh
-import ./reading { Flaw }
+import ./reading { Flaw, Parsed, Vertex }
 
 // These don't describe any surface. Anything else that isn't understood is refused, since skipping
 // it could leave out part of the model.
 const ignored: List<Text> = ["vn", "vt", "vp", "o", "g", "s", "mtllib", "usemtl", "l", "p"]
 
-pub fn parse(bytes: [u8]) -> List<Triangle> {
-  var vertices = List<Point>(), triangles = List<Triangle>()
+pub fn parse(bytes: [u8], grid: Grid? = none) -> Parsed {
+  var vertices = List<Vertex>(), parsed = Parsed {}
   reading.each_line(bytes, line => {
     words = line.cut('#').0.words().list()
     match words[..] {
       [] => {}
-      ["v", ..] => vertices.push(parse_vertex(words[1..]))
-      ["f", a, b, c] => triangles.push(Triangle {
-        a: corner(a, vertices),
-        b: corner(b, vertices),
-        c: corner(c, vertices),
-      })
+      ["v", ..] => vertices.push(parse_vertex(words[1..], grid))
+      ["f", a, b, c] =>
+        parsed.add_triangle(corner(a, vertices), corner(b, vertices), corner(c, vertices))
       ["f", ..] => fail Flaw.not_triangle
       [keyword, ..] => if not ignored.any(known => known.bytes == keyword) { fail Flaw.not_obj }
     }
   })
 
-  triangles
+  parsed
 }
 
 // A weight or a color may follow the coordinates.
-fn parse_vertex(words: [[u8]]) -> Point {
+fn parse_vertex(words: [[u8]], grid: Grid?) -> Vertex {
   if words.size > 3 and words[3..].any(word => word.to_float() is none) { fail Flaw.bad_vertex }
-  reading.vertex(words.first_items(3))
+  reading.vertex(words.first_items(3), grid)
 }
 
 // Vertices count from 1, or back from the latest if negative. A slash starts a texture or a normal.
-fn corner(word: [u8], vertices: [Point]) -> Point {
+fn corner(word: [u8], vertices: [Vertex]) -> Vertex {
   number = word.cut('/').0.to_int() else fail Flaw.unknown_vertex
   vertices.get(if number < 0 { vertices.size + number } else { number - 1 })
     else fail Flaw.unknown_vertex

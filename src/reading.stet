@@ -1,9 +1,12 @@
 // What the readers of all formats share: coordinates, lines and the reasons to refuse a file.
 import decimal
-import ./geometry { Point, point }
+import ./geometry { Point, Triangle, point }
+import ./grid { Grid }
+import ./snapping { Snapped }
 
 pub table Flaw   | message: Str {
   bad_coordinate | "a coordinate has to be a whole number that fits in 64 bits"
+  beyond_grid    | "a coordinate has to be a finite number whose count of grid steps fits in 64 bits"
   bad_vertex     | "a vertex has to have three coordinates"
   not_triangle   | "a face has to have exactly three corners"
   unknown_vertex | "a corner has to be the number of an earlier vertex"
@@ -17,6 +20,23 @@ pub table Flaw   | message: Str {
 // `place` is where the flaw is, as in "line 3".
 pub data Unreadable { place: Text, flaw: Flaw }
 
+pub data Vertex { point: Point, has_moved: Bool }
+
+pub fn Vertex.new(x: Snapped, y: Snapped, z: Snapped) -> Vertex {
+  Vertex {
+    point: point(x.steps, y.steps, z.steps),
+    has_moved: x.has_moved or y.has_moved or z.has_moved,
+  }
+}
+
+// All of a file's triangles, and how many of them a grid has moved.
+pub data Parsed { triangles: List<Triangle> = [], moved_count: Int = 0 }
+
+pub fn Parsed.add_triangle(edit self, a: Vertex, b: Vertex, c: Vertex) {
+  @triangles.push(Triangle { a: a.point, b: b.point, c: c.point })
+  if a.has_moved or b.has_moved or c.has_moved { @moved_count += 1 }
+}
+
 // Accepts any spelling of a whole number, such as 12, 12.0 or 1.2e+01.
 pub fn coordinate(word: [u8]) -> Int {
   // Any coordinate that the program writes reads back as itself.
@@ -28,9 +48,19 @@ pub fn coordinate(word: [u8]) -> Int {
   decimal.read(text, 0) else fail Flaw.bad_coordinate
 }
 
-pub fn vertex(words: [[u8]]) -> Point {
+fn coordinate_on(word: [u8], grid: Grid?) -> Snapped {
+  claim if grid is none and succeeds { result.steps == coordinate(word) and not result.has_moved }
+
+  given = grid else return Snapped { steps: coordinate(word), has_moved: false }
+  number = split_number(word) else fail Flaw.beyond_grid
+  snapping.snap_decimal(number, given) else fail Flaw.beyond_grid
+}
+
+fn split_number(word: [u8]) -> decimal.Written? { decimal.split(try word.utf8()) }
+
+pub fn vertex(words: [[u8]], grid: Grid?) -> Vertex {
   [x, y, z] = words else fail Flaw.bad_vertex
-  point(coordinate(x), coordinate(y), coordinate(z))
+  Vertex(coordinate_on(x, grid), coordinate_on(y, grid), coordinate_on(z, grid))
 }
 
 pub fn without_byte_order_mark(bytes: [u8]) -> [u8] { bytes.strip_prefix("\u{feff}") else bytes }

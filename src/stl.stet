@@ -1,13 +1,15 @@
 // STL, as text and in binary. Its normals are ignored, since facing is worked out from the shape.
-import ./geometry { Point, Triangle, point }
-import ./reading { Flaw, Unreadable }
+import ./geometry { Triangle }
+import ./grid { Grid }
+import ./reading { Flaw, Parsed, Unreadable, Vertex }
+import ./snapping { Snapped }
 
 // What the last line of a text file was.
 type Stage = outside | solid | facet | in_loop | end_of_loop
 
 // A file may have several solids, which together make one model.
-pub fn parse_text(bytes: [u8]) -> List<Triangle> {
-  var triangles = List<Triangle>(), corners = List<Point>(), stage = Stage.outside
+pub fn parse_text(bytes: [u8], grid: Grid?) -> Parsed {
+  var parsed = Parsed {}, corners = List<Vertex>(), stage = Stage.outside
   reading.each_line(bytes, line => {
     lowered = line.lower_ascii()
     words = lowered.words().list()
@@ -17,10 +19,10 @@ pub fn parse_text(bytes: [u8]) -> List<Triangle> {
       (:outside, ["solid", ..]) => stage = :solid
       (:solid, ["facet", "normal", _, _, _]) => stage = :facet
       (:facet, ["outer", "loop"]) => stage = :in_loop
-      (:in_loop, ["vertex", ..]) => corners.push(reading.vertex(words[1..]))
+      (:in_loop, ["vertex", ..]) => corners.push(reading.vertex(words[1..], grid))
       (:in_loop, ["endloop"]) => {
         [a, b, c] = corners[..] else fail Flaw.not_triangle
-        triangles.push(Triangle { a, b, c })
+        parsed.add_triangle(a, b, c)
         corners.clear()
         stage = :end_of_loop
       }
@@ -35,7 +37,7 @@ pub fn parse_text(bytes: [u8]) -> List<Triangle> {
     fail Unreadable { place: "end of input", flaw: :no_endsolid }
   }
 
-  triangles
+  parsed
 }
 
 // The rest of a solid's first or last line is its name, which is skipped. A part of a facet there
@@ -73,31 +75,41 @@ pub fn has_binary_size(bytes: [u8]) -> Bool {
   bytes.le32(count_offset) is some(count) and bytes.size == header_size + record_size * Int(count)
 }
 
-pub fn parse_binary(bytes: [u8]) -> List<Triangle> {
+pub fn parse_binary(bytes: [u8], grid: Grid?) -> Parsed {
   if not has_binary_size(bytes) { fail Unreadable { place: "end of input", flaw: :wrong_size } }
 
-  var triangles = List<Triangle>()
+  var parsed = Parsed {}
   for record in bytes[header_size..].chunks(record_size) {
-    triangle = parse_record(record) catch flaw {
-      fail Unreadable { place: "triangle {triangles.size + 1}", flaw }
+    (a, b, c) = parse_record(record, grid) catch flaw {
+      fail Unreadable { place: "triangle {parsed.triangles.size + 1}", flaw }
     }
 
-    triangles.push(triangle)
+    parsed.add_triangle(a, b, c)
   }
 
-  triangles
+  parsed
 }
 
-fn parse_record(record: [u8]) -> Triangle {
-  Triangle { a: point_at(record, 12), b: point_at(record, 24), c: point_at(record, 36) }
+fn parse_record(record: [u8], grid: Grid?) -> (Vertex, Vertex, Vertex) {
+  (vertex_at(record, 12, grid), vertex_at(record, 24, grid), vertex_at(record, 36, grid))
 }
 
-fn point_at(record: [u8], at: Int) -> Point {
-  point(coordinate_at(record, at), coordinate_at(record, at + 4), coordinate_at(record, at + 8))
+fn vertex_at(record: [u8], at: Int, grid: Grid?) -> Vertex {
+  Vertex(
+    coordinate_at(record, at, grid),
+    coordinate_at(record, at + 4, grid),
+    coordinate_at(record, at + 8, grid),
+  )
 }
 
-fn coordinate_at(record: [u8], at: Int) -> Int {
-  number = F64(F32.from_bits(record.load_le32(at)))
+fn coordinate_at(record: [u8], at: Int, grid: Grid?) -> Snapped {
+  bits = record.load_le32(at)
+  if grid is some(given) {
+    return snapping.snap_float(bits, given) else fail Flaw.beyond_grid
+  }
+
+  number = F64(F32.from_bits(bits))
   if number.floor() != number { fail Flaw.bad_coordinate }
-  number.to_int() else fail Flaw.bad_coordinate
+  steps = number.to_int() else fail Flaw.bad_coordinate
+  Snapped { steps, has_moved: false }
 }
