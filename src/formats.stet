@@ -20,11 +20,11 @@ pub fn parse(bytes: [u8], grid: Grid? = none) -> Parsed {
 }
 
 // Writes text STL if the file's name ends in .stl, and otherwise OBJ. Binary STL would round.
-pub fn write<E>(solid: Solid, file_name: Str, add: fn([u8]) fails E) {
-  comments = report.measurements(solid.mass)
+pub fn write<E>(solid: Solid, grid: Grid?, file_name: Str, add: fn([u8]) fails E) {
+  comments = report.measurements(solid.mass, grid)
   if file_name.lower_ascii().ends_with(".stl") {
-    stl.write_text(solid.triangles, comments, add)
+    stl.write_text(solid.triangles, grid, comments, add)
   } else {
-    obj.write(solid.triangles, comments, add)
+    obj.write(solid.triangles, grid, comments, add)
   }
 }

@@ -161,10 +161,10 @@ test "damaged input is refused or audited" (format: u8, changes: List<(u16, u8?)
   })
 }
 
-fn written(triangles: [Triangle], file_name: Str) -> Text {
+fn written(triangles: [Triangle], file_name: Str, grid: Grid? = none) -> Text {
   :solid(solid) = audit.examine(triangles) else panic("expected a solid")
   var bytes = List<u8>()
-  write(solid, file_name, piece => bytes.extend(piece))
+  write(solid, grid, file_name, piece => bytes.extend(piece))
   bytes.into_text() else panic("both formats are text")
 }
 
@@ -197,4 +197,24 @@ test "a written model has its volume and center of mass" {
   )
   expect text.lines().filter_map(line => line.strip_prefix("  facet normal ")).join(", ")
     == "0 0 -1, 0 -1 0, 0.5773503 0.5773503 0.5773503, -1 0 0"
+}
+
+test "what's written on a grid reads back on it with nothing moved" (a: Int, b: Int, grid: Grid) {
+  if a == b { return }
+  outward = shapes.cube(min(a, b), max(a, b))
+  text = written(outward.map(t => t.flipped()), each("a.obj", "a.stl"), grid)
+  expect parse(text, grid) == Parsed { triangles: outward, moved_count: 0 }
+}
+
+test "a model on a grid is written in the file's units" {
+  wedge = shapes.wedge(point(-2, 0, 0), 2)
+  expect written(wedge, "a.obj", grid_of("0.005")).lines()[..7].join("\n") == """
+    # volume: 1/6000000, about 0.000000166667
+    # six times the volume, in grid cells: 8
+    # center of mass: (-3/400, 1/400, 1/400), about (-0.0075, 0.0025, 0.0025)
+    v -0.01 0 0
+    v -0.01 0.01 0
+    v 0 0 0
+    v -0.01 0 0.01
+    """
 }

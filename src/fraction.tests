@@ -28,3 +28,20 @@ test "a fraction is in lowest terms at any size, and rounds to the nearest milli
   millionths = decimal.read(fraction.rounded_text(), 6) else panic("expected a decimal")
   expect 2 * (i128(millionths) * bottom - i128(top) * 1_000_000).abs() <= bottom
 }
+
+fn significant(numerator: Int, denominator: Int) -> Text {
+  Fraction(Integer.from_int(numerator), Integer.from_int(denominator)).significant_text()
+}
+
+test significant {
+  644, 3                   => "214.666667"
+  1, 6                     => "0.166667"
+  1, 60                    => "0.0166667"
+  -1, 750_000              => "-0.00000133333"
+  0, 1                     => "0"
+  1_000_004, 10_000_000    => "0.1"
+  999_999, 10_000_000      => "0.0999999"
+  9_999_996, 100_000_000   => "0.1"
+  1_234_565, 1_000_000_000 => "0.00123456"
+  1_234_575, 1_000_000_000 => "0.00123458"
+}

@@ -1,5 +1,6 @@
 // The grid that a model can be snapped to. On a grid, the audit's coordinates count steps.
 import decimal
+import ./geometry { Point }
 
 // A step has at most nine digits on each side of the point.
 const step_places = 9
@@ -30,4 +31,10 @@ fn is_side_of_step(digits: [u8]) -> Bool {
 // Spells a number of steps in the file's units.
 pub fn Grid.coordinate_text(self, steps: Int) -> Text {
   decimal.text(i128(steps) * @step, step_places).without_trailing_zeros()
+}
+
+// Spells a point in the file's units, with `gap` between its coordinates.
+pub fn spell_point(p: Point, grid: Grid?, gap: Str) -> Text {
+  given = grid else return "{p.x}{gap}{p.y}{gap}{p.z}"
+  [p.x, p.y, p.z].map(steps => given.coordinate_text(steps)).join(gap)
 }

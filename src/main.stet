@@ -49,7 +49,7 @@ fn leads_to(path: Path, target: io.Stat) -> Bool {
 }
 
 fn save(solid: Solid, file: Path, file_name: Str) {
-  io.save_or_print(file, add => formats.write(solid, file_name, add)) catch e {
+  io.save_or_print(file, add => formats.write(solid, none, file_name, add)) catch e {
     fail Failure.write_failed("the model wasn't saved: {e}")
   }
 }

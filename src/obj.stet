@@ -1,6 +1,6 @@
 // Wavefront OBJ, in which `v X Y Z` is a vertex, and `f A B C` is a face made of numbered vertices.
 import ./geometry { Triangle }
-import ./grid { Grid }
+import ./grid { Grid, spell_point }
 import ./mesh
 import ./reading { Flaw, Parsed, Vertex }
 
@@ -38,9 +38,9 @@ fn corner(word: [u8], vertices: [Vertex]) -> Vertex {
     else fail Flaw.unknown_vertex
 }
 
-pub fn write<E>(triangles: [Triangle], comments: [Text], add: fn([u8]) fails E) {
+pub fn write<E>(triangles: [Triangle], grid: Grid?, comments: [Text], add: fn([u8]) fails E) {
   for comment in comments { add("# {comment}\n") }
   welded = mesh.weld(triangles)
-  for p in welded.points { add("v {p.x} {p.y} {p.z}\n") }
+  for p in welded.points { add("v {spell_point(p, grid, " ")}\n") }
   for face in welded.faces { add("f {face.a + 1} {face.b + 1} {face.c + 1}\n") }
 }

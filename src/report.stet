@@ -4,6 +4,7 @@ import ./audit { Shell, Solid, Verdict }
 import ./faults { Problem }
 import ./fraction { Fraction }
 import ./geometry { Point }
+import ./grid { Grid, billion }
 import ./mass { Mass }
 
 pub fn write<E>(verdict: Verdict, add: fn([u8]) fails E) {
@@ -44,34 +45,57 @@ fn write_solid<E>(solid: Solid, add: fn([u8]) fails E) {
   add("solid: {triangles} in {solid.shells.size.with_noun("shell", "shells")}\n")
   for index, shell in solid.shells { add("shell {index + 1}: {describe_shell(shell)}\n") }
   add("triangles that faced the wrong way: {solid.flipped_count.with_commas()}\n")
-  for line in measurements(solid.mass) { add("{line}\n") }
+  for line in measurements(solid.mass, none) { add("{line}\n") }
 }
 
 fn describe_shell(shell: Shell) -> Text {
   kind = if shell.place.is_cavity { "cavity" } else { "body" }
   inside = if shell.place.parent is some(parent) { " in shell {parent + 1}" } else { "" }
   triangles = shell.triangle_count.with_noun("triangle", "triangles")
-  enclosed = volume(shell.six_volume).exact_text()
+  enclosed = volume(shell.six_volume, none).exact_text()
   "{kind}{inside}, {triangles} starting at triangle {shell.first_triangle + 1}, encloses {enclosed}"
 }
 
-fn volume(six_volume: Integer) -> Fraction { Fraction(six_volume, Integer.from_int(6)) }
+// Converts a length or a volume that the audit measured, which have one dimension or three.
+fn in_file_units(
+  numerator: Integer,
+  denominator: Integer,
+  grid: Grid?,
+  dimensions: Size,
+) -> Fraction {
+  proved require denominator.value() > 0
+
+  given = grid else return Fraction(numerator, denominator)
+  Fraction(
+    numerator.mul(Integer.from_int(given.step).pow(dimensions)),
+    denominator.mul(Integer.from_int(billion).pow(dimensions)),
+  )
+}
+
+fn volume(six_volume: Integer, grid: Grid?) -> Fraction {
+  in_file_units(six_volume, Integer.from_int(6), grid, dimensions: 3)
+}
+
+fn volume_text(amount: Fraction) -> Text {
+  about = if amount.is_whole() { "" } else { ", about {amount.significant_text()}" }
+  "{amount.exact_text()}{about}"
+}
 
 // Returns the lines that give a solid's volume and center of mass.
-pub fn measurements(mass: Mass) -> List<Text> {
+pub fn measurements(mass: Mass, grid: Grid?) -> List<Text> {
   proved require mass.six_volume.value() > 0
 
-  total = volume(mass.six_volume)
-  about_total = if total.is_whole() { "" } else { ", about {total.rounded_text()}" }
-
+  unit = if grid is none { "" } else { ", in grid cells" }
   weight = mass.six_volume.mul_int(4)
-  center = [mass.moment.x, mass.moment.y, mass.moment.z].map(moment => Fraction(moment, weight))
+  center = [mass.moment.x, mass.moment.y, mass.moment.z].map(
+    moment => in_file_units(moment, weight, grid, dimensions: 1)
+  )
   exact = center.map(part => part.exact_text()).join(", ")
   rounded = center.map(part => part.rounded_text()).join(", ")
   about_center = if center.all(part => part.is_whole()) { "" } else { ", about ({rounded})" }
   [
-    "volume: {total.exact_text()}{about_total}",
-    "six times the volume: {mass.six_volume.decimal()}",
+    "volume: {volume_text(volume(mass.six_volume, grid))}",
+    "six times the volume{unit}: {mass.six_volume.decimal()}",
     "center of mass: ({exact}){about_center}",
   ]
 }

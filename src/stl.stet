@@ -1,6 +1,6 @@
 // STL, as text and in binary. Its normals are ignored, since facing is worked out from the shape.
 import ./geometry { Triangle }
-import ./grid { Grid }
+import ./grid { Grid, spell_point }
 import ./reading { Flaw, Parsed, Unreadable, Vertex }
 import ./snapping { Snapped }
 
@@ -45,11 +45,11 @@ pub fn parse_text(bytes: [u8], grid: Grid?) -> Parsed {
 fn holds_facet(line: [u8]) -> Bool { line.contains("endloop") and line.contains("endfacet") }
 
 // STL has no comments, so they go in the solid's name. The triangles have to have area.
-pub fn write_text<E>(triangles: [Triangle], comments: [Text], add: fn([u8]) fails E) {
+pub fn write_text<E>(triangles: [Triangle], grid: Grid?, comments: [Text], add: fn([u8]) fails E) {
   add("solid {comments.join("; ")}\n")
   for triangle in triangles {
     add("  facet normal {unit_normal_text(triangle)}\n    outer loop\n")
-    for p in triangle.corners() { add("      vertex {p.x} {p.y} {p.z}\n") }
+    for p in triangle.corners() { add("      vertex {spell_point(p, grid, " ")}\n") }
     add("    endloop\n  endfacet\n")
   }
 
