@@ -4,19 +4,23 @@ import io
 import system
 import ./audit { Solid, Verdict }
 import ./formats
-import ./geometry { Triangle }
+import ./grid { Grid }
+import ./model { Model }
 import ./report
 
-// Checks that an OBJ or STL model with whole-number corners bounds a solid, and gives its exact
-// volume and center of mass. Reads standard input if there's no FILE. Exits with 0 for a solid, 1
-// for a model with faults, 2 for input that can't be read, and 3 for output that can't be written.
+// Checks that an OBJ or STL model bounds a solid, and gives its exact volume and center of mass.
+// Its coordinates have to be whole numbers, unless there's a --grid. Reads standard input if
+// there's no FILE. Exits with 0 for a solid, 1 for a model with faults, 2 for input that can't be
+// read, and 3 for output that can't be written.
 data Options {
   file: cli.File?,
+  // move each coordinate to the nearest multiple of STEP, such as 0.001
+  grid: Grid?,
   // save a solid here, facing outward: as STL if the name ends in .stl, or else OBJ
   out: cli.File?,
 }
 
-Options is cli.Cli { file as "FILE", out as "-o --out OUT" }
+Options is cli.Cli { file as "FILE", grid as "--grid STEP", out as "-o --out OUT" }
 
 // Each case holds the message for the user.
 type Failure = bad_input(Text) | write_failed(Text)
@@ -26,10 +30,13 @@ fn find_target(out: Path?) -> io.Stat? {
   io.stat(try out) catch e { fail Failure.write_failed("the model can't be saved: {e}") }
 }
 
-fn read_model(file: Path?, target: io.Stat?) -> List<Triangle> {
+fn read_model(file: Path?, target: io.Stat?, grid: Grid?) -> Model {
   bytes = read_input(file, target) catch io.Error(e) { fail Failure.bad_input("{e}") }
-  parsed = formats.parse(bytes) catch e { fail Failure.bad_input("{e.place}: {e.flaw.message}") }
-  parsed.triangles
+  parsed = formats.parse(bytes, grid) catch e {
+    fail Failure.bad_input("{e.place}: {e.flaw.message}")
+  }
+
+  Model(parsed, grid)
 }
 
 // The saved model has only triangles, so saving over the input could lose its names and textures.
@@ -48,35 +55,40 @@ fn leads_to(path: Path, target: io.Stat) -> Bool {
   io.stat(path) is some(found) and found.is_same_file(target)
 }
 
-fn save(solid: Solid, file: Path, file_name: Str) {
-  io.save_or_print(file, add => formats.write(solid, none, file_name, add)) catch e {
+fn save(solid: Solid, grid: Grid?, file: Path, file_name: Str) {
+  io.save_or_print(file, add => formats.write(solid, grid, file_name, add)) catch e {
     fail Failure.write_failed("the model wasn't saved: {e}")
   }
 }
 
 // If the model goes to standard output, the report mustn't be mixed into it. A terminal or
 // /dev/null doesn't count, since no model is read back from those.
-fn print_report(verdict: Verdict, target: io.Stat?) {
+fn print_report(verdict: Verdict, model: Model, target: io.Stat?) {
   if target is some(out) and out.kind != :char_device and leads_to("/dev/stdout", out) {
-    report.write(verdict, piece => {
+    report.write(verdict, model, piece => {
       if Stderr.write(piece) is :failed(reason) { fail io.error("standard error", reason) }
     })
   } else {
-    io.with_stdout(add => report.write(verdict, add))
+    io.with_stdout(add => report.write(verdict, model, add))
   }
 }
 
 fn run(options: Options) -> u8 {
   // The model that's audited is the one that was read, and only its solid is saved.
   claim before audit.examine(triangles) {
-    any read_model(_, _) returned model { model == triangles }
+    any read_model(_, _, _) returned model { model.triangles == triangles }
   }
 
-  claim before save(solid, _, _) {
+  claim before save(solid, _, _, _) {
     any audit.examine(_) returned verdict { verdict is :solid(found) and identical(found, solid) }
   }
 
   claim never uses files except [files.read, save]
+
+  // The model is read, reported and saved on the user's grid, or on none if there's none.
+  claim before formats.parse(_, grid) { grid == options.grid }
+  claim before print_report(_, reported, _) { reported.grid == options.grid }
+  claim before save(_, grid, _, _) { grid == options.grid }
 
   // The exit code is 0 just for a solid.
   claim if succeeds {
@@ -86,9 +98,13 @@ fn run(options: Options) -> u8 {
   }
 
   target = find_target(options.out?.path())
-  verdict = audit.examine(read_model(options.file?.path(), target))
-  if verdict is :solid(solid) and options.out is some(out) { save(solid, out.path(), out.text()) }
-  print_report(verdict, target) catch e {
+  model = read_model(options.file?.path(), target, options.grid)
+  verdict = audit.examine(model.triangles)
+  if verdict is :solid(solid) and options.out is some(out) {
+    save(solid, model.grid, out.path(), out.text())
+  }
+
+  print_report(verdict, model, target) catch e {
     fail Failure.write_failed("the report is incomplete: {e}")
   }
 

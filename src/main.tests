@@ -6,6 +6,8 @@ import server/scenarios {
 
 const hollow: [u8] = embed "../examples/hollow.obj"
 const broken: [u8] = embed "../examples/broken.obj"
+const exported: [u8] = embed "../examples/part.stl"
+const bubble: [u8] = embed "../examples/bubble.obj"
 
 const hollow_report = """
   solid: 16 triangles in 2 shells
@@ -31,7 +33,12 @@ fn with_tool(scene: fn()) {
   scenarios.run(
     main,
     autostart: false,
-    files: [("hollow.obj", hollow), ("broken.obj", broken)],
+    files: [
+      ("hollow.obj", hollow),
+      ("broken.obj", broken),
+      ("part.stl", exported),
+      ("bubble.obj", bubble),
+    ],
     scene,
   )
 }
@@ -108,4 +115,135 @@ test "whatever fails, the saved model is whole or absent" with scenarios {
 
 test "a run that reads a model while another saves it sees all of it or none" with scenarios {
   with_tool(() => check_concurrent("hollow.obj -o out.obj", "out.obj"))
+}
+
+const exported_report = """
+  solid: 4 triangles in 1 shell
+  grid 0.001: 2 triangles moved, 1 dropped
+  shell 1: body, 4 triangles starting at triangle 2, encloses 1/4, about 0.25
+  triangles that faced the wrong way: 1
+  volume: 1/4, about 0.25
+  six times the volume, in grid cells: 1500000000
+  center of mass: (3/8, 5/8, 1/10), about (0.375, 0.625, 0.1)
+
+  """
+
+test "an exported model is audited on a grid, and its saved solid needs no more mending"
+    with scenarios {
+  out = each("fixed.obj", "fixed.stl")
+  stdout = """
+    solid: 4 triangles in 1 shell
+    grid 0.001: 0 triangles moved, 0 dropped
+    shell 1: body, 4 triangles starting at triangle 1, encloses 1/4, about 0.25
+    triangles that faced the wrong way: 0
+    volume: 1/4, about 0.25
+    six times the volume, in grid cells: 1500000000
+    center of mass: (3/8, 5/8, 1/10), about (0.375, 0.625, 0.1)
+
+    """
+
+  with_tool(() => {
+    expect run_command("part.stl --grid 0.001 --out {out}")
+      == CommandResult { stdout: exported_report }
+    expect run_command("{out} --grid 0.0010") == CommandResult { stdout }
+  })
+}
+
+test "a solid on a grid is saved in the file's units, without what was dropped" with scenarios {
+  saved = """
+    # volume: 1/4, about 0.25
+    # six times the volume, in grid cells: 1500000000
+    # center of mass: (3/8, 5/8, 1/10), about (0.375, 0.625, 0.1)
+    v 0 0 0
+    v 0 2.5 0
+    v 1.5 0 0
+    v 0 0 0.4
+    f 1 2 3
+    f 1 3 4
+    f 3 2 4
+    f 1 4 2
+
+    """
+
+  with_tool(() => {
+    expect run_command("part.stl --grid 0.001 --out fixed.obj").exit_code == 0
+    expect read_file("fixed.obj") == saved
+  })
+}
+
+test "faults have the points that the coordinates snapped to" with scenarios {
+  input = """
+    v -0.125 0.125 0.12499999999999999999999
+    v 2.375 -0.375 0
+    v 1e-30 9.9 -0.12500000000000000000001
+    v 0 0.25 0
+    f 1 4 2
+    f 1 2 3
+
+    """
+
+  stdout = """
+    not a solid: 3 faults
+    grid 0.25: 2 triangles moved, 1 dropped
+    triangle 2: open edge from (0, 0.25, 0) to (2.5, -0.25, 0)
+    triangle 2: open edge from (2.5, -0.25, 0) to (0, 10, -0.25)
+    triangle 2: open edge from (0, 0.25, 0) to (0, 10, -0.25)
+
+    """
+
+  with_tool(() => {
+    expect run_command("--grid 0.25", input: input) == CommandResult { exit_code: 1, stdout }
+  })
+}
+
+test "a cavity that's too small for the grid vanishes" with scenarios {
+  stdout = """
+    not a solid: 4 faults
+    grid 0.1: 4 triangles moved, 0 dropped
+    triangle 5: vanishes on this grid
+    triangle 6: vanishes on this grid
+    triangle 7: vanishes on this grid
+    triangle 8: vanishes on this grid
+
+    """
+
+  with_tool(() => {
+    expect run_command("bubble.obj --grid 0.1") == CommandResult { exit_code: 1, stdout }
+  })
+}
+
+test "a small cavity is measured on a finer grid" with scenarios {
+  stdout = """
+    solid: 8 triangles in 2 shells
+    grid 0.01: 0 triangles moved, 0 dropped
+    shell 1: body, 4 triangles starting at triangle 1, encloses 36
+    shell 2: cavity in shell 1, 4 triangles starting at triangle 5, encloses 1/750000, about 0.00000133333
+    triangles that faced the wrong way: 4
+    volume: 26999999/750000, about 35.999999
+    six times the volume, in grid cells: 215999992
+    center of mass: (8099999799/5399999800, 8099999799/5399999800, 8099999799/5399999800), about (1.5, 1.5, 1.5)
+
+    """
+
+  with_tool(() => {
+    expect run_command("bubble.obj --grid 0.01") == CommandResult { stdout }
+  })
+}
+
+test "a wrong step exits with 2" with scenarios {
+  step = each("0", "-1", "1e-3")
+  with_tool(() => {
+    ended = run_command("bubble.obj --grid {step}")
+    expect ended.exit_code == 2 and ended.stdout == ""
+    expect ended.stderr.contains("--grid") and ended.stderr.contains("above zero")
+  })
+}
+
+test "a coordinate of too many steps exits with 2" with scenarios {
+  input = "v 0 0 0\nv 9223372036.8547758075 0 0\nv 0 1 0\nf 1 2 3\n"
+  with_tool(() => {
+    expect run_command("--grid 0.000000001", input: input) == refusal(
+      "line 2: a coordinate has to be a finite number whose count of grid steps fits in 64 bits"
+    )
+  })
 }

@@ -1,59 +1,82 @@
 // Puts a verdict into words. The user counts triangles and shells from 1.
 import big { Integer }
 import ./audit { Shell, Solid, Verdict }
-import ./faults { Problem }
+import ./faults { Fault }
 import ./fraction { Fraction }
 import ./geometry { Point }
-import ./grid { Grid, billion }
+import ./grid { Grid, billion, spell_point }
 import ./mass { Mass }
+import ./model { Model }
 
-pub fn write<E>(verdict: Verdict, add: fn([u8]) fails E) {
+// The verdict has to be the one for the model's triangles.
+pub fn write<E>(verdict: Verdict, model: Model, add: fn([u8]) fails E) {
+  add("{headline(verdict)}\n")
+  if model.grid is some(grid) {
+    moved = model.moved_count.with_noun("triangle", "triangles")
+    add("grid {grid}: {moved} moved, {model.dropped_count.with_commas()} dropped\n")
+  }
+
   match verdict {
-    :empty => add("not a solid: there are no triangles\n")
-    :faulty(faults) => {
-      add("not a solid: {faults.size.with_noun("fault", "faults")}\n")
-      for fault in faults {
-        add("triangle {fault.triangle + 1}: {describe(fault.problem)}\n")
-      }
+    :empty => {}
+    :faulty(faults) => for fault in faults {
+      add("triangle {file_number(fault.triangle, model)}: {describe(fault, model)}\n")
     }
-    :solid(solid) => write_solid(solid, add)
+    :solid(solid) => write_solid(solid, model, add)
   }
 }
 
-fn describe(problem: Problem) -> Text {
-  match problem {
+fn headline(verdict: Verdict) -> Text {
+  match verdict {
+    :empty => "not a solid: there are no triangles"
+    :faulty(faults) => "not a solid: {faults.size.with_noun("fault", "faults")}"
+    :solid(solid) => {
+      triangles = solid.triangles.size.with_noun("triangle", "triangles")
+      "solid: {triangles} in {solid.shells.size.with_noun("shell", "shells")}"
+    }
+  }
+}
+
+fn file_number(index: Int, model: Model) -> Int { model.file_positions[index] + 1 }
+
+fn describe(fault: Fault, model: Model) -> Text {
+  match fault.problem {
+    :no_area if model.vanishes(fault.triangle) => "vanishes on this grid"
     :no_area => "has no area"
-    :open_edge(p, q) => "open edge from {point_text(p)} to {point_text(q)}"
+    :open_edge(p, q) => "open edge {edge_text(p, q, model.grid)}"
     :pinched_edge(p, q, others) =>
-      "pinched edge from {point_text(p)} to {point_text(q)}, shared with {triangle_list(others)}"
+      "pinched edge {edge_text(p, q, model.grid)}, shared with {triangle_list(others, model)}"
     :pinched_corner(p, others) =>
-      "pinched corner at {point_text(p)}, shared with {triangle_list(others)}"
+      "pinched corner at {point_text(p, model.grid)}, shared with {triangle_list(others, model)}"
     :one_sided => "its shell has only one side"
-    :intersects(others) => "intersects {triangle_list(others)}"
+    :intersects(others) => "intersects {triangle_list(others, model)}"
   }
 }
 
-fn point_text(p: Point) -> Text { "({p.x}, {p.y}, {p.z})" }
+fn point_text(p: Point, grid: Grid?) -> Text { "({spell_point(p, grid, ", ")})" }
 
-fn triangle_list(indexes: [Int]) -> Text {
+fn edge_text(p: Point, q: Point, grid: Grid?) -> Text {
+  "from {point_text(p, grid)} to {point_text(q, grid)}"
+}
+
+fn triangle_list(indexes: [Int], model: Model) -> Text {
   noun = if indexes.size == 1 { "triangle" } else { "triangles" }
-  "{noun} {indexes.map(index => "{index + 1}").join(", ")}"
+  "{noun} {indexes.map(index => "{file_number(index, model)}").join(", ")}"
 }
 
-fn write_solid<E>(solid: Solid, add: fn([u8]) fails E) {
-  triangles = solid.triangles.size.with_noun("triangle", "triangles")
-  add("solid: {triangles} in {solid.shells.size.with_noun("shell", "shells")}\n")
-  for index, shell in solid.shells { add("shell {index + 1}: {describe_shell(shell)}\n") }
+fn write_solid<E>(solid: Solid, model: Model, add: fn([u8]) fails E) {
+  for index, shell in solid.shells { add("shell {index + 1}: {describe_shell(shell, model)}\n") }
   add("triangles that faced the wrong way: {solid.flipped_count.with_commas()}\n")
-  for line in measurements(solid.mass, none) { add("{line}\n") }
+  for line in measurements(solid.mass, model.grid) { add("{line}\n") }
 }
 
-fn describe_shell(shell: Shell) -> Text {
+fn describe_shell(shell: Shell, model: Model) -> Text {
   kind = if shell.place.is_cavity { "cavity" } else { "body" }
   inside = if shell.place.parent is some(parent) { " in shell {parent + 1}" } else { "" }
   triangles = shell.triangle_count.with_noun("triangle", "triangles")
-  enclosed = volume(shell.six_volume, none).exact_text()
-  "{kind}{inside}, {triangles} starting at triangle {shell.first_triangle + 1}, encloses {enclosed}"
+  first = file_number(shell.first_triangle, model)
+  amount = volume(shell.six_volume, model.grid)
+  enclosed = if model.grid is none { amount.exact_text() } else { volume_text(amount) }
+  "{kind}{inside}, {triangles} starting at triangle {first}, encloses {enclosed}"
 }
 
 // Converts a length or a volume that the audit measured, which have one dimension or three.
