@@ -72,7 +72,7 @@ test "a solid's name may have STL's own words in it" {
 
 test "a flaw in text STL is reported with its place" {
   (from, to, place, flaw) = each(
-    ("vertex 0 1 0", "vertex 0 1.5 0", "line 6", Flaw.bad_coordinate),
+    ("vertex 0 1 0", "vertex 0 1.5 0", "line 6", Flaw.not_whole),
     ("vertex 0 1 0", "vertex 0 1 0 0", "line 6", Flaw.bad_vertex),
     ("vertex 0 1 0", "", "line 7", Flaw.not_triangle),
     ("endloop", "vertex 1 1 1\nendloop", "line 8", Flaw.not_triangle),
@@ -85,7 +85,8 @@ test "a flaw in text STL is reported with its place" {
 
 test "a binary coordinate has to be whole and in range" {
   x = each(0.5, 1e-40, 9223372036854775808.0, F64.infinity(), F64.infinity() * 0.0)
-  expect parse(binary_stl(F32(x))) fails Unreadable { place: "triangle 1", flaw: :bad_coordinate }
+  flaw: Flaw = if x < 1.0 { :not_whole } else { :bad_coordinate }
+  expect parse(binary_stl(F32(x))) fails Unreadable { place: "triangle 1", flaw }
 }
 
 // The expected value is worked out from the float's bits, in whole numbers.
@@ -99,7 +100,8 @@ test "a binary coordinate is read exactly or refused, whatever its exponent" {
   if exponent < 255 and whole.shl(150) == scaled and whole.to_int() is some(x) {
     expect parse(bytes).triangles == [Triangle { ..triangle, a: point(x, 0, -3) }]
   } else {
-    expect parse(bytes) fails Unreadable { place: "triangle 1", flaw: :bad_coordinate }
+    flaw: Flaw = if whole.shl(150) == scaled { :bad_coordinate } else { :not_whole }
+    expect parse(bytes) fails Unreadable { place: "triangle 1", flaw }
   }
 }
 

@@ -65,8 +65,17 @@ test "a model that isn't a solid exits with 1" with scenarios {
 test "input that can't be read exits with 2" with scenarios {
   with_tool(() => {
     expect run_command("missing.obj") == refusal("\"missing.obj\": no such file or folder")
-    expect run_command("", input: "v 0 0 0\nv 0 0 0.5\n")
+    expect run_command("", input: "v 0 0 0\nv 0 0 1e19\n")
       == refusal("line 2: a coordinate has to be a whole number that fits in 64 bits")
+  })
+}
+
+test "a coordinate that isn't whole exits with 2, and suggests a grid" with scenarios {
+  message =
+    "a coordinate has to be a whole number that fits in 64 bits; use --grid STEP to round it"
+  with_tool(() => {
+    expect run_command("", input: "v 0 0 0\nv 0 0 0.5\n") == refusal("line 2: {message}")
+    expect run_command("part.stl") == refusal("line 4: {message}")
   })
 }
 

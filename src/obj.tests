@@ -18,7 +18,7 @@ test "what doesn't describe a surface is skipped" {
 
 test "a flaw is reported with its line" {
   (line, flaw) = each(
-    ("v 0.5 0 0", Flaw.bad_coordinate),
+    ("v 0.5 0 0", Flaw.not_whole),
     ("v 1 2", Flaw.bad_vertex),
     ("v 1 2 3 v 4 5 6", Flaw.bad_vertex),
     ("f 1 2", Flaw.not_triangle),

@@ -6,6 +6,7 @@ import ./snapping { Snapped }
 
 pub table Flaw   | message: Str {
   bad_coordinate | "a coordinate has to be a whole number that fits in 64 bits"
+  not_whole      | "a coordinate has to be a whole number that fits in 64 bits; use --grid STEP to round it"
   beyond_grid    | "a coordinate has to be a finite number whose count of grid steps fits in 64 bits"
   bad_vertex     | "a vertex has to have three coordinates"
   not_triangle   | "a face has to have exactly three corners"
@@ -45,7 +46,14 @@ pub fn coordinate(word: [u8]) -> Int {
   }
 
   text = word.utf8() else fail Flaw.bad_coordinate
-  decimal.read(text, 0) else fail Flaw.bad_coordinate
+  decimal.read(text, 0)
+    else fail if has_fraction(text) { Flaw.not_whole } else { Flaw.bad_coordinate }
+}
+
+fn has_fraction(text: Str) -> Bool {
+  number = decimal.split(text) else return false
+  (_, last_place) = number.significant()
+  last_place < 0
 }
 
 fn coordinate_on(word: [u8], grid: Grid?) -> Snapped {

@@ -5,9 +5,12 @@ test "any spelling of a whole number is read exactly" {
   expect coordinate("-9223372036854775808") == Int.min_value()
 }
 
+test "a number with a fraction is refused for that" {
+  expect coordinate(each("0.5", "1.0000000000000000000001", "-15e-1", "1e-1000")) fails :not_whole
+}
+
 test "anything else is refused" {
-  word =
-    each("0.5", "1.0000000000000000000001", "9223372036854775808", "1e19", "nan", "1,0", "-", "")
+  word = each("9223372036854775808", "1e19", "1.5e19", "nan", "1,0", "-", "")
   expect coordinate(word) fails :bad_coordinate
 }
 
@@ -27,5 +30,5 @@ test "a number is read exactly wherever its point is, unless it has a fraction" 
   zeros: Places,
 ) {
   expect coordinate(respelled(n, places, "0".repeat(zeros))) == n
-  expect coordinate(respelled(n, places, "0".repeat(zeros) + "1")) fails :bad_coordinate
+  expect coordinate(respelled(n, places, "0".repeat(zeros) + "1")) fails :not_whole
 }

@@ -109,7 +109,7 @@ fn coordinate_at(record: [u8], at: Int, grid: Grid?) -> Snapped {
   }
 
   number = F64(F32.from_bits(bits))
-  if number.floor() != number { fail Flaw.bad_coordinate }
   steps = number.to_int() else fail Flaw.bad_coordinate
+  if number.floor() != number { fail Flaw.not_whole }
   Snapped { steps, has_moved: false }
 }
