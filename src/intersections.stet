@@ -60,6 +60,9 @@ fn later_clashes(triangles: [Triangle], tree: Tree, i: Int) -> List<Int> {
 
   claim are_later_collisions(result, triangles, i)
 
+  // A coarse grid can pile a whole model on one point, where each search would find all of it.
+  if not triangles[i].has_area() { return [] }
+
   prove every j in 0..triangles.size {
     if collide(triangles[i], triangles[j]) {
       Bounds.of(triangles[j]).touches(Bounds.of(triangles[i]))

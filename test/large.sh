@@ -55,3 +55,26 @@ awk 'BEGIN { for (i = 1; i <= 5000; i++) print -i, -i, -i, i, i, i }' | boxes | 
 expect_line 'shell 1: cavity in shell 2, 12 triangles starting at triangle 1, encloses 8'
 expect_line 'volume: 500150000000'
 expect_line 'center of mass: (0, 0, 0)'
+
+# The bar again, as a design program might export it: a tenth of the size, and a little off.
+awk 'BEGIN {
+  print "6.123234e-17", 0, 0, 16000.2, 0.4, 0.4
+  for (i = 0; i < 80000; i++) {
+    printf "%.17g 0.1 0.1 %.17g 0.29999998 0.3\n", (2 * i + 1) / 10, (2 * i + 2) / 10
+  }
+}' | boxes > exported.obj
+timeout 90 "$PROGRAM" --grid 0.001 exported.obj --out snapped.obj > report
+expect_line 'solid: 960,012 triangles in 80,001 shells'
+expect_line 'volume: 280004/125, about 2240.032'
+
+timeout 90 "$PROGRAM" --grid 0.001 snapped.obj > report
+expect_line 'grid 0.001: 0 triangles moved, 0 dropped'
+expect_line 'triangles that faced the wrong way: 0'
+expect_line 'volume: 280004/125, about 2240.032'
+
+# On a grid that's far too coarse, all of it lands on one point. Trying each pair would take hours.
+code=0
+timeout 90 "$PROGRAM" --grid 100000 exported.obj > report || code=$?
+test "$code" = 1
+expect_line 'not a solid: 960,012 faults'
+expect_line 'triangle 960012: vanishes on this grid'
