@@ -1,7 +1,7 @@
 // Decides whether a model bounds a solid, and if it does, faces it outward and measures it.
 import big { Integer }
 import ./edges { Edges }
-import ./faults { Fault, are_real, list_all_collisions }
+import ./faults { Fault, are_real, list_all_collisions, list_all_without_area }
 import ./geometry { Point, Triangle }
 import ./intersections
 import ./mass { Mass, cone, six_volume_of }
@@ -101,6 +101,7 @@ pub fn examine(triangles: [Triangle]) -> Verdict {
   // A model is only refused for faults that it really has, and they're listed in order.
   claim if result is :faulty(faults) { not faults.is_empty() and are_real(faults, triangles) }
   claim if result is :faulty(faults) { list_all_collisions(faults, triangles) }
+  claim if result is :faulty(faults) { list_all_without_area(faults, triangles) }
   claim if result is :faulty(faults) {
     every k in 1..faults.size { faults[k - 1].triangle <= faults[k].triangle }
   }
@@ -130,6 +131,7 @@ fn follow_edges(mesh: Mesh) -> shells.Found {
 
 fn area_faults(triangles: [Triangle]) -> List<Fault> {
   claim result.is_empty() == triangles.all(t => t.spans_plane())
+  claim list_all_without_area(result, triangles)
   claim are_real(result, triangles)
 
   var faults = List<Fault>()

@@ -44,3 +44,11 @@ pub spec fn list_all_collisions(faults: [Fault], triangles: [Triangle]) -> Bool 
     }
   }
 }
+
+// Each triangle with no area is listed for that.
+pub spec fn list_all_without_area(faults: [Fault], triangles: [Triangle]) -> Bool {
+  every i in 0..triangles.size {
+    triangles[i].spans_plane()
+      or any fault in faults { fault.triangle == i and fault.problem is :no_area }
+  }
+}

@@ -73,6 +73,7 @@ pub fn Model.new(parsed: Parsed, grid: Grid?) -> Model {
 // for having no area.
 pub fn Model.vanishes(self, index: Int) -> Bool {
   claim result == (@grid is not none and not has_three_corners(@triangles[index]))
+  claim if result { not @triangles[index].spans_plane() }
 
   @grid is not none and remnant(@triangles[index]) is not none
 }

@@ -2,6 +2,8 @@
 import decimal { Written }
 import ./grid { Grid, billion }
 
+part proofs/snapping
+
 pub data Snapped { steps: Int, has_moved: Bool }
 
 // A coordinate's exact value. The denominator is positive.
@@ -31,13 +33,13 @@ spec fn Value.negated_if(self, is_negative: Bool) -> Value {
   Value { ..self, numerator: if is_negative { -@numerator } else { @numerator } }
 }
 
-// A negative power is 1 for `pow10` and `pow2`, so just one side of each fraction is scaled.
+// `pow10` of a negative number is 1, so just one side of the fraction is scaled.
 spec fn times_power_of_ten(n: Int, exponent: Int) -> Value {
   Value { numerator: n * pow10(exponent), denominator: pow10(-exponent) }
 }
 
 spec fn times_power_of_two(n: Int, exponent: Int) -> Value {
-  Value { numerator: n * pow2(exponent), denominator: pow2(-exponent) }
+  Value { numerator: n * (1 << max(exponent, 0)), denominator: 1 << max(-exponent, 0) }
 }
 
 // Returns none if the number of steps doesn't fit.
@@ -46,6 +48,8 @@ pub fn snap_decimal(number: Written, grid: Grid) -> Snapped? {
     .negated_if(number.is_negative)
     .snaps_to(result, grid)
 
+  spec magnitude = times_power_of_ten(value_of_digits(number.digits(), 10), number.scale())
+  proof too_many_is_out_of_range(magnitude, number.is_negative, grid)
   nearest(try decimal_ticks(number.digits(), number.scale()), number.is_negative, grid)
 }
 
@@ -60,6 +64,8 @@ pub fn snap_float(bits: u32, grid: Grid) -> Snapped? {
   }
 
   float = try split_float(bits)
+  spec magnitude = times_power_of_two(float.significand, float.exponent)
+  proof too_many_is_out_of_range(magnitude, float.is_negative, grid)
   nearest(try float_ticks(float), float.is_negative, grid)
 }
 
@@ -99,13 +105,27 @@ spec fn Value.has_ticks(self, answer: Ticks?) -> Bool {
 }
 
 fn nearest(ticks: Ticks, is_negative: Bool, grid: Grid) -> Snapped? {
+  claim every magnitude: Value {
+    if magnitude.denominator > 0 and magnitude.has_ticks(ticks) {
+      magnitude.negated_if(is_negative).snaps_to(result, grid)
+    }
+  }
+
   rounded_down = if is_negative { -ticks.count - Int(not ticks.is_exact) } else { ticks.count }
   half_step = 5 * i128(grid.step)
   steps = (rounded_down + half_step).floor_div(2 * half_step)
-  Snapped {
-    steps: try Int.of(steps),
-    has_moved: not ticks.is_exact or steps * 2 * half_step != rounded_down,
+  prove 5 * (2 * steps - 1) * grid.step <= rounded_down < 5 * (2 * steps + 1) * grid.step
+  has_moved = not ticks.is_exact or steps * 2 * half_step != rounded_down
+  prove every magnitude: Value {
+    if magnitude.denominator > 0 and magnitude.has_ticks(ticks) {
+      magnitude.negated_if(is_negative).rounds_to(steps, has_moved, grid)
+    }
+  } by {
+    ticks_decide(magnitude.negated_if(is_negative), rounded_down, ticks.is_exact, steps, grid)
+    steps_in_range_fit(magnitude.negated_if(is_negative), steps, grid)
   }
+
+  Snapped { steps: try Int.of(steps), has_moved }
 }
 
 // Measures digits * 10^scale, in a time that doesn't depend on the scale.
@@ -116,6 +136,18 @@ fn decimal_ticks(digits: [u8], scale: Int) -> Ticks? {
 
   zeros = scale + tick_places
   cut = if zeros < 0 { max(digits.size + zeros, 0) } else { digits.size }
+  proof if zeros >= 0 {
+    whole_ticks(value_of_digits(digits, 10), scale)
+  } else {
+    digits_divide(digits, -zeros, cut)
+    partial_ticks(
+      value_of_digits(digits, 10),
+      scale,
+      value_of_digits(digits[..cut], 10),
+      value_of_digits(digits[cut..], 10),
+    )
+  }
+
   count = try append_zeros(try read_count(digits[..cut]), zeros)
   Ticks { count, is_exact: digits[cut..].all(digit => digit == '0') }
 }
