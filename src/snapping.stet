@@ -48,8 +48,6 @@ pub fn snap_decimal(number: Written, grid: Grid) -> Snapped? {
     .negated_if(number.is_negative)
     .snaps_to(result, grid)
 
-  spec magnitude = times_power_of_ten(value_of_digits(number.digits(), 10), number.scale())
-  proof too_many_is_out_of_range(magnitude, number.is_negative, grid)
   nearest(try decimal_ticks(number.digits(), number.scale()), number.is_negative, grid)
 }
 
@@ -113,8 +111,9 @@ fn nearest(ticks: Ticks, is_negative: Bool, grid: Grid) -> Snapped? {
 
   rounded_down = if is_negative { -ticks.count - Int(not ticks.is_exact) } else { ticks.count }
   half_step = 5 * i128(grid.step)
+
+  // Adding half a step and rounding down sends a tie to the greater multiple.
   steps = (rounded_down + half_step).floor_div(2 * half_step)
-  prove 5 * (2 * steps - 1) * grid.step <= rounded_down < 5 * (2 * steps + 1) * grid.step
   has_moved = not ticks.is_exact or steps * 2 * half_step != rounded_down
   prove every magnitude: Value {
     if magnitude.denominator > 0 and magnitude.has_ticks(ticks) {

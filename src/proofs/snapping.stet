@@ -4,8 +4,6 @@ proof fn too_many_is_out_of_range(magnitude: Value, is_negative: Bool, grid: Gri
   require magnitude.denominator > 0
 
   claim if magnitude.has_ticks(none) { not magnitude.negated_if(is_negative).is_in_range(grid) }
-
-  mul_monotonic(grid.step, billion * billion, magnitude.denominator)
 }
 
 // This is `snaps_to`, for a number of steps that may not fit.
@@ -29,17 +27,12 @@ proof fn ticks_decide(value: Value, count: Int, is_exact: Bool, steps: Int, grid
     == (is_exact and 10 * steps * grid.step == count)
 
   scaling_keeps_order(5 * (2 * steps - 1) * grid.step, count, value.denominator)
-  scaling_keeps_order(count, 5 * (2 * steps + 1) * grid.step, value.denominator)
-  scaling_keeps_order(count, 10 * steps * grid.step, value.denominator)
 }
 
 proof fn steps_in_range_fit(value: Value, steps: Int, grid: Grid) {
   require value.denominator > 0, value.is_nearest_to(steps, grid)
 
   claim if value.is_in_range(grid) { Int.min_value() <= steps <= Int.max_value() }
-
-  scaling_keeps_order(steps, Int.min_value(), grid.step * value.denominator)
-  scaling_keeps_order(steps, Int.max_value(), grid.step * value.denominator)
 }
 
 proof fn digits_split(digits: [u8], cut: Int) {
@@ -49,11 +42,7 @@ proof fn digits_split(digits: [u8], cut: Int) {
     == value_of_digits(digits[..cut], 10) * pow10(digits.size - cut)
       + value_of_digits(digits[cut..], 10)
 
-  if cut < digits.size {
-    digits_split(digits[..digits.size - 1], cut)
-    prove digits[..digits.size - 1][..cut] == digits[..cut]
-    prove digits[..digits.size - 1][cut..] == digits[cut..][..digits.size - cut - 1]
-  }
+  if cut < digits.size { digits_split(digits[..digits.size - 1], cut) }
 }
 
 proof fn digits_are_bounded(digits: [u8]) {
@@ -78,11 +67,6 @@ proof fn digits_divide(digits: [u8], places: Int, cut: Int) {
 
   digits_split(digits, cut)
   digits_are_bounded(digits[cut..])
-  pow10_of_sum(digits.size - cut, places - (digits.size - cut))
-}
-
-proof fn tick_is_power() {
-  claim pow10(tick_places) == ticks_per_unit by { unfold pow10(tick_places) 11 }
 }
 
 // If a number's last place is at least a tick, it's a whole number of them.
@@ -94,16 +78,12 @@ proof fn whole_ticks(n: Int, scale: Int) {
     times_power_of_ten(n, scale).has_ticks(none)
   }
 
-  tick_is_power()
   if scale >= 0 {
     pow10_of_sum(scale, tick_places)
   } else {
     pow10_of_sum(scale + tick_places, -scale)
   }
 
-  prove ticks_per_unit * pow10(scale) == pow10(scale + tick_places) * pow10(-scale)
-  scaling_keeps_order(ticks_per_unit * pow10(scale), pow10(scale + tick_places) * pow10(-scale), n)
-  mul_monotonic(1, pow10(scale + tick_places), n)
   scaling_keeps_order(too_many_ticks, n * pow10(scale + tick_places), pow10(-scale))
 }
 
@@ -116,8 +96,5 @@ proof fn partial_ticks(n: Int, scale: Int, count: Int, rest: Int) {
   claim (count * pow10(-scale) == ticks_per_unit * n) == (rest == 0)
   claim if count >= too_many_ticks { times_power_of_ten(n, scale).has_ticks(none) }
 
-  tick_is_power()
   pow10_of_sum(-scale - tick_places, tick_places)
-  prove pow10(-scale) == ticks_per_unit * pow10(-scale - tick_places)
-  scaling_keeps_order(too_many_ticks, count, pow10(-scale))
 }
