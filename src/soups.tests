@@ -4,6 +4,10 @@ import ./audit
 import ./clipping
 import ./faults { Fault, Problem }
 import ./geometry { Point, Triangle, point }
+import ./model { Model }
+import ./reading { Parsed }
+import ./report
+import ./steps { grid_of }
 
 // Three of these are in line, and five are in one plane.
 const spots = [
@@ -21,6 +25,10 @@ type Spot = Int where 0 <= it < 8
 type Soup = List<[Spot; 3]> where it.size <= 12
 
 fn point_at(spot: Spot) -> Point { point(spots[spot].0, spots[spot].1, spots[spot].2) }
+
+fn triangles_of(soup: Soup) -> List<Triangle> {
+  soup.map(t => Triangle { a: point_at(t[0]), b: point_at(t[1]), c: point_at(t[2]) })
+}
 
 // Returns the triangles that have all of these corners, leaving out any that repeats a corner.
 fn having(soup: Soup, corners: [Spot]) -> List<Int> {
@@ -97,7 +105,7 @@ fn expected_faults(soup: Soup, triangles: [Triangle]) -> List<Fault> {
 }
 
 test "every fault is listed once, under the first of its triangles" (soup: Soup) {
-  triangles = soup.map(t => Triangle { a: point_at(t[0]), b: point_at(t[1]), c: point_at(t[2]) })
+  triangles = triangles_of(soup)
   expected = expected_faults(soup, triangles)
   listed: List<Fault> = match audit.examine(triangles) {
     :faulty(faults) => faults.filter(fault => fault.problem is not :one_sided)
@@ -106,4 +114,32 @@ test "every fault is listed once, under the first of its triangles" (soup: Soup)
 
   expect listed.size == expected.size
   for fault in expected { expect listed.has(fault) }
+}
+
+test "on a grid, each triangle is dropped, vanishes, or has its faults under its number" (
+  soup: Soup,
+) {
+  triangles = triangles_of(soup)
+  model = Model(Parsed { triangles }, grid_of("1"))
+  var bytes = List<u8>()
+  report.write(audit.examine(model.triangles), model, piece => bytes.extend(piece))
+  text = bytes.into_text() else panic("a report is text")
+
+  expected = expected_faults(soup, triangles)
+  var dropped = 0
+  for i, corners in soup {
+    listed = text.lines().filter_map(line => line.strip_prefix("triangle {i + 1}: "))
+    if Set.of(corners).size == 3 {
+      expect not listed.has("vanishes on this grid")
+      expect listed.count(words => words != "its shell has only one side")
+        == expected.count(fault => fault.triangle == i)
+    } else if having(soup, corners).is_empty() {
+      expect listed == ["vanishes on this grid"]
+    } else {
+      expect listed.is_empty()
+      dropped += 1
+    }
+  }
+
+  expect text.lines()[1] == "grid 1: 0 triangles moved, {dropped} dropped"
 }
