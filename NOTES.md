@@ -1,8 +1,7 @@
 # Notes
 
 ## Open questions about the spec
-- **Are `.5` and `5.` steps?** A step has "at most nine digits on each side of the point", which
-  doesn't say whether a side may have none. Here it may, as in a coordinate.
+None.
 
 ## Rules that must always hold
 On a grid, the first six are about the snapped model, less the triangles that were dropped.
@@ -19,6 +18,10 @@ On a grid, the first six are about the snapped model, less the triangles that we
    dropped. A dropped one lies on an edge or a corner that remains.
 9. A saved solid, audited again on the same grid, has the same volume and center, with nothing
    moved, dropped or turned over.
+10. Each face with four corners takes exactly two triangle numbers, in my file's order, and adds no
+    point of its own.
+11. A file that has only triangles gets the same answer as it did before faces could have four
+    corners, and as quickly.
 
 ## Other rules
 - Any contact between two triangles, other than at the corners or the edge that they share, counts
@@ -42,10 +45,15 @@ On a grid, the first six are about the snapped model, less the triangles that we
 - The input's format is known by its contents. Its normals are ignored.
 - A coordinate may be spelled as 12.0 or 1.2e+01. The exponent may have up to three digits, or on a
   grid any number of them.
+- A step may have no digits on one side of its point, as in `.5` and `5.`.
 - `--grid` is suggested only for a number that has a fraction, and not for one that's whole but too
   large, or isn't finite.
 - A line may end with LF, CR LF or CR.
-- An OBJ face has to be a triangle of earlier vertices. Lines and points are ignored, and free-form
-  surfaces, unknown statements and lines that are continued with a backslash are refused.
+- An OBJ face has to have three or four corners, which are earlier vertices. Lines and points are
+  ignored, and free-form surfaces, unknown statements and lines that are continued with a backslash
+  are refused.
+- An STL facet has to have exactly three corners.
+- A face with four corners that repeats one, such as `f 1 2 3 3`, is still two triangles. One with
+  no area is treated like any other, so without a grid it's a fault.
 - An STL file that ends partway through a solid is refused. Several solids in one file make one model.
 - Each statement of a text STL file needs a line of its own. A name that holds a facet is refused.
