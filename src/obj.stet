@@ -1,4 +1,5 @@
 // Wavefront OBJ, in which `v X Y Z` is a vertex, and `f A B C` is a face made of numbered vertices.
+// A face may have a fourth corner.
 import ./geometry { Triangle }
 import ./grid { Grid, spell_point }
 import ./mesh
@@ -15,9 +16,7 @@ pub fn parse(bytes: [u8], grid: Grid? = none) -> Parsed {
     match words[..] {
       [] => {}
       ["v", ..] => vertices.push(parse_vertex(words[1..], grid))
-      ["f", a, b, c] =>
-        parsed.add_triangle(corner(a, vertices), corner(b, vertices), corner(c, vertices))
-      ["f", ..] => fail Flaw.not_triangle
+      ["f", ..] => add_face(edit parsed, words[1..], vertices)
       [keyword, ..] => if not ignored.any(known => known.bytes == keyword) { fail Flaw.not_obj }
     }
   })
@@ -29,6 +28,17 @@ pub fn parse(bytes: [u8], grid: Grid? = none) -> Parsed {
 fn parse_vertex(words: [[u8]], grid: Grid?) -> Vertex {
   if words.size > 3 and words[3..].any(word => word.to_float() is none) { fail Flaw.bad_vertex }
   reading.vertex(words.first_items(3), grid)
+}
+
+// The face A B C D is the triangles A B C and then A C D, whatever its shape.
+fn add_face(edit parsed: Parsed, words: [[u8]], vertices: [Vertex]) {
+  if words.size is not 3 | 4 { fail Flaw.bad_face }
+
+  a = corner(words[0], vertices)
+  b = corner(words[1], vertices)
+  c = corner(words[2], vertices)
+  parsed.add_triangle(a, b, c)
+  if words.size == 4 { parsed.add_triangle(a, c, corner(words[3], vertices)) }
 }
 
 // Vertices count from 1, or back from the latest if negative. A slash starts a texture or a normal.

@@ -10,6 +10,18 @@ test "a face can name its vertices in any of OBJ's ways" {
   expect parse(three_vertices + face).triangles == [triangle]
 }
 
+test "a face with four corners is two triangles, however they're spelled" {
+  face = each("f 1 2 3 4", "f -4 -3 -2 -1\n", "f 1/7 -3/8/9 3//4 4/1/1", "f 1 2 3 4 # 5\r\n")
+  second = Triangle { a: triangle.a, b: triangle.c, c: point(-1, 0, 7) }
+  expect parse("{three_vertices}v -1 0 7\n{face}").triangles == [triangle, second]
+}
+
+test "a face that repeats one of its four corners is still two triangles" {
+  (face, repeated) = each(("f 1 2 3 1", triangle.a), ("f 1 2 3 3", triangle.c))
+  second = Triangle { a: triangle.a, b: triangle.c, c: repeated }
+  expect parse(three_vertices + face).triangles == [triangle, second]
+}
+
 test "what doesn't describe a surface is skipped" {
   text = "\u{feff}# part\no part\n\nv 0 0 0 1\nv 1.0 0 0 0.5 0.5 0.5\nv 0 1 0\nv 9 9 9\nvn 0.6 0.8 0\nf 1 2 3"
   expect parse(text).triangles == [triangle]
@@ -21,8 +33,12 @@ test "a flaw is reported with its line" {
     ("v 0.5 0 0", Flaw.not_whole),
     ("v 1 2", Flaw.bad_vertex),
     ("v 1 2 3 v 4 5 6", Flaw.bad_vertex),
-    ("f 1 2", Flaw.not_triangle),
-    ("f 1 2 3 1", Flaw.not_triangle),
+    ("f", Flaw.bad_face),
+    ("f 1 2", Flaw.bad_face),
+    ("f 1 2 3 1 2", Flaw.bad_face),
+    ("f 1 2 3 4", Flaw.unknown_vertex),
+    ("f 1 2 3 0", Flaw.unknown_vertex),
+    ("f 1 2 3 \\\n1", Flaw.unknown_vertex),
     ("f 0 1 2", Flaw.unknown_vertex),
     ("f 1 2 4", Flaw.unknown_vertex),
     ("f 1 2 -4", Flaw.unknown_vertex),
@@ -38,7 +54,7 @@ test "no kind of line ending lets a skipped line hide the next" {
   expect parse("{three_vertices}{skipped}{ending}f 1 2 3{ending}").triangles == [triangle]
   expect parse("{three_vertices}{skipped}{ending}{ending}f 1 2{ending}") fails Unreadable {
     place: "line 6",
-    flaw: :not_triangle,
+    flaw: :bad_face,
   }
 }
 
@@ -46,4 +62,30 @@ test "a triangle has moved if any of its own coordinates has" {
   off_grid = each("v 0.1 0 5", "v 0 0.1 5", "v 0 0 5.1", "v 0.1 0.1 5.1")
   faces = "f 1 2 3\nf 4 2 3\nf 1 4 3\nf 1 2 4\nf 4 4 4\n"
   expect parse("{three_vertices}{off_grid}\nv 0.5 0 0\n{faces}", grid_of("1")).moved_count == 4
+}
+
+test "each triangle of a face has moved on its own account" {
+  (face, moved) = each(("4 1 2 3", 2), ("1 4 2 3", 1), ("1 2 4 3", 2), ("1 2 3 4", 1))
+  expect parse("{three_vertices}v 0 0 5.1\nf {face}", grid_of("1")).moved_count == moved
+}
+
+type Corner = Int where 1 <= it <= 6
+
+test "a mix of faces is read as if it had been exported as triangles" (
+  faces: List<(Corner, Corner, Corner, Corner?)>,
+) {
+  vertices = "{three_vertices}v 0 0 1\nv 0.1 0 0\nv 2 2 2.5\n"
+  var mixed = copy vertices, exported = copy vertices
+  for (a, b, c, fourth) in faces {
+    exported.add("f {a} {b} {c}\n")
+    if fourth is some(d) {
+      mixed.add("f {a} {b} {c} {d}\n")
+      exported.add("f {a} {c} {d}\n")
+    } else {
+      mixed.add("f {a} {b} {c}\n")
+    }
+  }
+
+  grid = grid_of(each("1", "0.1"))
+  expect parse(mixed, grid) == parse(exported, grid)
 }

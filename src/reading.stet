@@ -9,6 +9,7 @@ pub table Flaw   | message: Str {
   not_whole      | "a coordinate has to be a whole number that fits in 64 bits; use --grid STEP to round it"
   beyond_grid    | "a coordinate has to be a finite number whose count of grid steps fits in 64 bits"
   bad_vertex     | "a vertex has to have three coordinates"
+  bad_face       | "a face has to have three or four corners"
   not_triangle   | "a face has to have exactly three corners"
   unknown_vertex | "a corner has to be the number of an earlier vertex"
   not_obj        | "this isn't a line of an OBJ model made of triangles"
