@@ -8,6 +8,7 @@ const hollow: [u8] = embed "../examples/hollow.obj"
 const broken: [u8] = embed "../examples/broken.obj"
 const exported: [u8] = embed "../examples/part.stl"
 const bubble: [u8] = embed "../examples/bubble.obj"
+const box: [u8] = embed "../examples/box.obj"
 
 const hollow_report = """
   solid: 16 triangles in 2 shells
@@ -38,6 +39,7 @@ fn with_tool(scene: fn()) {
       ("broken.obj", broken),
       ("part.stl", exported),
       ("bubble.obj", bubble),
+      ("box.obj", box),
     ],
     scene,
   )
@@ -254,5 +256,228 @@ test "a coordinate of too many steps exits with 2" with scenarios {
     expect run_command("--grid 0.000000001", input: input) == refusal(
       "line 2: a coordinate has to be a finite number whose count of grid steps fits in 64 bits"
     )
+  })
+}
+
+test "a box of faces with four corners is saved as twelve triangles on its eight points"
+    with scenarios {
+  stdout = """
+    solid: 12 triangles in 1 shell
+    shell 1: body, 12 triangles starting at triangle 1, encloses 24
+    triangles that faced the wrong way: 2
+    volume: 24
+    six times the volume: 144
+    center of mass: (1, 3/2, 2), about (1, 1.5, 2)
+
+    """
+
+  with_tool(() => {
+    expect run_command("box.obj --out fixed.obj") == CommandResult { stdout }
+    expect run_command("fixed.obj") == CommandResult { stdout: stdout.replace("way: 2", "way: 0") }
+
+    saved = read_file("fixed.obj") else panic("expected a saved model")
+    expect lines_of("v ", saved).sorted() == lines_of("v ", box.utf8_lossy()).sorted()
+    expect lines_of("f ", saved).map(face => face.words().count()) == List.filled(12, 4)
+  })
+}
+
+fn lines_of(keyword: Str, model: Str) -> List<Str> {
+  model.lines().filter(line => line.starts_with(keyword))
+}
+
+test "triangles are numbered on from a face with four corners" with scenarios {
+  input = """
+    v 0 0 0
+    v 12 0 0
+    v 12 12 0
+    v 0 12 0
+    v 6 6 12
+    vt 0 0
+    vn 0 0 -1
+    f 1 2 5
+    f -5/1/1 -2/1/1 -3/1/1 -4/1/1
+    f 2 3 5
+    f 3 4 5
+    f 4 1 5
+    v 5 5 1
+    v 7 5 1
+    v 5 7 1
+    v 5 5 4
+    f 6 7 8
+    f 6 9 7
+    f 7 9 8
+    f 6 8 9
+
+    """
+
+  stdout = """
+    solid: 10 triangles in 2 shells
+    shell 1: body, 6 triangles starting at triangle 1, encloses 576
+    shell 2: cavity in shell 1, 4 triangles starting at triangle 7, encloses 2
+    triangles that faced the wrong way: 0
+    volume: 574
+    six times the volume: 3444
+    center of mass: (3445/574, 3445/574, 3449/1148), about (6.001742, 6.001742, 3.004355)
+
+    """
+
+  with_tool(() => {
+    expect run_command("", input: input) == CommandResult { stdout }
+  })
+}
+
+test "a face's four corners needn't lie in one plane" with scenarios {
+  input = """
+    v 0 0 0
+    v 6 0 0
+    v 6 6 0
+    v 0 6 0
+    v 0 0 6
+    v 6 0 6
+    v 6 6 7
+    v 0 6 6
+    f 1 4 3 2
+    f 5 6 7 8
+    f 1 2 6 5
+    f 2 3 7 6
+    f 3 4 8 7
+    f 4 1 5 8
+
+    """
+
+  stdout = """
+    solid: 12 triangles in 1 shell
+    shell 1: body, 12 triangles starting at triangle 1, encloses 228
+    triangles that faced the wrong way: 0
+    volume: 228
+    six times the volume: 1368
+    center of mass: (231/76, 231/76, 241/76), about (3.039474, 3.039474, 3.171053)
+
+    """
+
+  with_tool(() => {
+    expect run_command("", input: input) == CommandResult { stdout }
+  })
+}
+
+test "a fault names the one triangle of a face that has it" with scenarios {
+  input = """
+    v 0 0 0
+    v 2 0 0
+    v 2 2 0
+    v 0 2 0
+    v 4 1 0
+    f 1 2 3 4
+    f 2 5 3
+
+    """
+
+  stdout = """
+    not a solid: 5 faults
+    triangle 1: open edge from (0, 0, 0) to (2, 0, 0)
+    triangle 2: open edge from (2, 2, 0) to (0, 2, 0)
+    triangle 2: open edge from (0, 0, 0) to (0, 2, 0)
+    triangle 3: open edge from (2, 0, 0) to (4, 1, 0)
+    triangle 3: open edge from (2, 2, 0) to (4, 1, 0)
+
+    """
+
+  with_tool(() => {
+    expect run_command("", input: input) == CommandResult { exit_code: 1, stdout }
+  })
+}
+
+test "on a grid, each triangle of a face moves or is dropped on its own account" with scenarios {
+  input = """
+    v 0 0 0
+    v 1.5 0 0
+    v 1.5 2 0
+    v 0 2 0
+    v 0 0 1
+    v 0.0001 0 1
+    v 0.0001 2 1
+    v 0 2 1
+    f 1 4 3 2
+    f 5 6 7 8
+    f 1 2 6 5
+    f 2 3 7 6
+    f 3 4 8 7
+    f 4 1 5 8
+
+    """
+
+  stdout = """
+    solid: 8 triangles in 1 shell
+    grid 0.01: 7 triangles moved, 4 dropped
+    shell 1: body, 8 triangles starting at triangle 1, encloses 3/2, about 1.5
+    triangles that faced the wrong way: 0
+    volume: 3/2, about 1.5
+    six times the volume, in grid cells: 9000000
+    center of mass: (1/2, 1, 1/3), about (0.5, 1, 0.333333)
+
+    """
+
+  with_tool(() => {
+    expect run_command("--grid 0.01", input: input) == CommandResult { stdout }
+  })
+}
+
+test "both triangles of a face can vanish, each under its own number" with scenarios {
+  input = "v 0 0 0\nv 4 0 0\nv 4 0.1 0\nv 0 0.1 0\nf 1 2 3 4\n"
+  stdout = """
+    not a solid: 2 faults
+    grid 1: 2 triangles moved, 0 dropped
+    triangle 1: vanishes on this grid
+    triangle 2: vanishes on this grid
+
+    """
+
+  with_tool(() => {
+    expect run_command("--grid 1", input: input) == CommandResult { exit_code: 1, stdout }
+  })
+}
+
+// The pyramid's base is dented at vertex 2, so the line from 1 to 3 runs outside it.
+test "a dented face that's split outside itself gets no volume" with scenarios {
+  sides = "v 0 0 0\nv 2 1 0\nv 4 0 0\nv 2 4 0\nv 2 2 3\nf 1 2 5\nf 2 3 5\nf 3 4 5\nf 4 1 5\n"
+  with_tool(() => {
+    expect run_command("", input: "{sides}f 2 3 4 1").stdout.lines().has("volume: 6")
+
+    folded = run_command("", input: "{sides}f 1 2 3 4")
+    expect folded.exit_code == 1 and folded.stdout.contains("triangle 5: intersects triangle 6\n")
+  })
+}
+
+test "the wrong number of corners exits with 2, and says what the format allows" with scenarios {
+  pentagon = """
+    v 0 0 0
+    v 2 0 0
+    v 3 2 0
+    v 1 3 0
+    v -1 2 0
+    f 1 2 3 4
+    f 1 2 3 4 5
+
+    """
+
+  square_facet = """
+    solid x
+    facet normal 0 0 1
+    outer loop
+    vertex 0 0 0
+    vertex 1 0 0
+    vertex 1 1 0
+    vertex 0 1 0
+    endloop
+    endfacet
+    endsolid x
+
+    """
+
+  with_tool(() => {
+    expect run_command("", input: pentagon)
+      == refusal("line 7: a face has to have three or four corners")
+    expect run_command("", input: square_facet)
+      == refusal("line 8: a face has to have exactly three corners")
   })
 }

@@ -33,6 +33,14 @@ expect_line 'volume: 2240032'
 expect_line 'triangles that faced the wrong way: 0'
 expect_line 'volume: 2240032'
 
+# The bar is the same solid if each pair of triangles is one face with four corners.
+awk '$1 != "f" { print; next } ++n % 2 { first = $0; next } { print first, $3 }' bar.obj > quads.obj
+"$PROGRAM" quads.obj --out saved.obj > report
+expect_line 'solid: 960,012 triangles in 80,001 shells'
+expect_line 'shell 80001: cavity in shell 1, 12 triangles starting at triangle 960001, encloses 4'
+expect_line 'volume: 2240032'
+test "$(grep -c '^v ' saved.obj)" = 640008
+
 # One more box, which rests on the bar's far end, is found among them.
 echo 160002 1 2 160003 2 3 | boxes >> bar.obj
 code=0
