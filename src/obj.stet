@@ -32,6 +32,30 @@ fn parse_vertex(words: [[u8]], grid: Grid?) -> Vertex {
 
 // The face A B C D is the triangles A B C and then A C D, whatever its shape.
 fn add_face(edit parsed: Parsed, words: [[u8]], vertices: [Vertex]) {
+  claim succeeds
+    == (3 <= words.size <= 4 and every word in words { named(word, vertices) is not none })
+
+  // Its triangles take the next numbers, and the earlier ones keep theirs.
+  spec earlier = (old parsed).triangles
+  claim if succeeds {
+    parsed.triangles.size == earlier.size + words.size - 2
+      and parsed.triangles[..earlier.size] == earlier
+      and parsed.triangles[earlier.size] == triangle_of(words[0], words[1], words[2], vertices)
+  }
+
+  claim if succeeds and words.size == 4 {
+    parsed.triangles[earlier.size + 1] == triangle_of(words[0], words[2], words[3], vertices)
+  }
+
+  // It adds no point of its own.
+  claim if succeeds {
+    every t in parsed.triangles[earlier.size..] {
+      every p in t.corners() {
+        any vertex in vertices { vertex.point == p }
+      }
+    }
+  }
+
   if words.size is not 3 | 4 { fail Flaw.bad_face }
 
   a = corner(words[0], vertices)
@@ -43,9 +67,27 @@ fn add_face(edit parsed: Parsed, words: [[u8]], vertices: [Vertex]) {
 
 // Vertices count from 1, or back from the latest if negative. A slash starts a texture or a normal.
 fn corner(word: [u8], vertices: [Vertex]) -> Vertex {
+  claim if named(word, vertices) is some(vertex) { succeeds and result == vertex } else { fails }
+
   number = word.cut('/').0.to_int() else fail Flaw.unknown_vertex
   vertices.get(if number < 0 { vertices.size + number } else { number - 1 })
     else fail Flaw.unknown_vertex
+}
+
+// The vertex that a corner stands for, if there is one.
+spec fn named(word: [u8], vertices: [Vertex]) -> Vertex? {
+  number = try word.cut('/').0.to_int()
+  if 1 <= number <= vertices.size { return vertices[number - 1] }
+  if 1 <= -number <= vertices.size { return vertices[vertices.size + number] }
+  none
+}
+
+spec fn triangle_of(a: [u8], b: [u8], c: [u8], vertices: [Vertex]) -> Triangle? {
+  Triangle {
+    a: try named(a, vertices)?.point,
+    b: try named(b, vertices)?.point,
+    c: try named(c, vertices)?.point,
+  }
 }
 
 pub fn write<E>(triangles: [Triangle], grid: Grid?, comments: [Text], add: fn([u8]) fails E) {
