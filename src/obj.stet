@@ -3,6 +3,7 @@
 import ./geometry { Triangle }
 import ./grid { Grid, spell_point }
 import ./mesh
+import ./outlines { Outline }
 import ./reading { Flaw, Parsed, Vertex }
 
 // These don't describe any surface. Anything else that isn't understood is refused, since skipping
@@ -47,6 +48,11 @@ fn add_face(edit parsed: Parsed, words: [[u8]], vertices: [Vertex]) {
     parsed.triangles[earlier.size + 1] == triangle_of(words[0], words[2], words[3], vertices)
   }
 
+  // A flat face is covered exactly, wherever it starts.
+  claim if succeeds and outline_of(words, vertices) is some(face) and face.is_flat_and_simple() {
+    face.is_covered_by(parsed.triangles[earlier.size], parsed.triangles[earlier.size + 1])
+  }
+
   // It adds no point of its own.
   claim if succeeds {
     every t in parsed.triangles[earlier.size..] {
@@ -87,6 +93,16 @@ spec fn triangle_of(a: [u8], b: [u8], c: [u8], vertices: [Vertex]) -> Triangle? 
     a: try named(a, vertices)?.point,
     b: try named(b, vertices)?.point,
     c: try named(c, vertices)?.point,
+  }
+}
+
+spec fn outline_of(words: [[u8]], vertices: [Vertex]) -> Outline? {
+  [a, b, c, d] = words else return none
+  Outline {
+    a: try named(a, vertices)?.point,
+    b: try named(b, vertices)?.point,
+    c: try named(c, vertices)?.point,
+    d: try named(d, vertices)?.point,
   }
 }
 
