@@ -22,6 +22,8 @@ On a grid, the first six are about the snapped model, less the triangles that we
     point of its own.
 11. A file that has only triangles gets the same answer as it did before faces could have four
     corners, and as quickly.
+12. A flat face with four corners, whose outline doesn't cross or touch itself, is covered exactly by
+    two triangles with area, wherever it starts.
 
 ## Other rules
 - Any contact between two triangles, other than at the corners or the edge that they share, counts

@@ -57,6 +57,14 @@ pub fn Triangle.normal(self) -> wide.Vector {
   claim result.y.value() == normal_y(@a, @b, @c)
   claim result.z.value() == normal_z(@a, @b, @c)
 
+  if @a.is_small() and @b.is_small() and @c.is_small() {
+    return wide.Vector {
+      x: Integer.from_i128(small_normal(@a, @b, @c, :x)),
+      y: Integer.from_i128(small_normal(@a, @b, @c, :y)),
+      z: Integer.from_i128(small_normal(@a, @b, @c, :z)),
+    }
+  }
+
   start = @a.widened()
   @b.widened().minus(start).cross(@c.widened().minus(start))
 }

@@ -5,6 +5,7 @@ import ./grid { Grid, spell_point }
 import ./mesh
 import ./outlines { Outline }
 import ./reading { Flaw, Parsed, Vertex }
+import ./splitting { started_at_split }
 
 // These don't describe any surface. Anything else that isn't understood is refused, since skipping
 // it could leave out part of the model.
@@ -31,7 +32,7 @@ fn parse_vertex(words: [[u8]], grid: Grid?) -> Vertex {
   reading.vertex(words.first_items(3), grid)
 }
 
-// The face A B C D is the triangles A B C and then A C D, whatever its shape.
+// The face A B C D is the triangles A B C and then A C D, or else B C D and then B D A.
 fn add_face(edit parsed: Parsed, words: [[u8]], vertices: [Vertex]) {
   claim succeeds
     == (3 <= words.size <= 4 and every word in words { named(word, vertices) is not none })
@@ -41,11 +42,16 @@ fn add_face(edit parsed: Parsed, words: [[u8]], vertices: [Vertex]) {
   claim if succeeds {
     parsed.triangles.size == earlier.size + words.size - 2
       and parsed.triangles[..earlier.size] == earlier
-      and parsed.triangles[earlier.size] == triangle_of(words[0], words[1], words[2], vertices)
+  }
+
+  claim if succeeds and words.size == 3 {
+    parsed.triangles[earlier.size] == triangle_of(words[0], words[1], words[2], vertices)
   }
 
   claim if succeeds and words.size == 4 {
-    parsed.triangles[earlier.size + 1] == triangle_of(words[0], words[2], words[3], vertices)
+    outline_of(words, vertices) is some(face)
+      and started_at_split(face)
+        .is_cut_into(parsed.triangles[earlier.size], parsed.triangles[earlier.size + 1])
   }
 
   // A flat face is covered exactly, wherever it starts.
@@ -67,8 +73,20 @@ fn add_face(edit parsed: Parsed, words: [[u8]], vertices: [Vertex]) {
   a = corner(words[0], vertices)
   b = corner(words[1], vertices)
   c = corner(words[2], vertices)
-  parsed.add_triangle(a, b, c)
-  if words.size == 4 { parsed.add_triangle(a, c, corner(words[3], vertices)) }
+  if words.size == 3 {
+    parsed.add_triangle(a, b, c)
+    return
+  }
+
+  d = corner(words[3], vertices)
+  proof splitting.split_covers_flat_face(Outline { a: a.point, b: b.point, c: c.point, d: d.point })
+  if splitting.splits_from_b(a.point, b.point, c.point, d.point) {
+    parsed.add_triangle(b, c, d)
+    parsed.add_triangle(b, d, a)
+  } else {
+    parsed.add_triangle(a, b, c)
+    parsed.add_triangle(a, c, d)
+  }
 }
 
 // Vertices count from 1, or back from the latest if negative. A slash starts a texture or a normal.

@@ -1,4 +1,4 @@
-import ./geometry { point }
+import ./geometry { Point, point }
 import ./reading { Unreadable }
 import ./steps { grid_of }
 
@@ -65,27 +65,52 @@ test "a triangle has moved if any of its own coordinates has" {
 }
 
 test "each triangle of a face has moved on its own account" {
-  (face, moved) = each(("4 1 2 3", 2), ("1 4 2 3", 1), ("1 2 4 3", 2), ("1 2 3 4", 1))
+  (face, moved) = each(
+    ("4 2 1 3", 2),
+    ("1 4 2 3", 1),
+    ("1 2 4 3", 2),
+    ("1 2 3 4", 1),
+    // These are split from B to D.
+    ("4 1 2 3", 1),
+    ("2 4 3 1", 2),
+    ("2 1 4 3", 1),
+    ("2 1 3 4", 2),
+  )
+
   expect parse("{three_vertices}v 0 0 5.1\nf {face}", grid_of("1")).moved_count == moved
 }
 
 type Corner = Int where 1 <= it <= 6
 
+fn plain_normal(a: Point, b: Point, c: Point) -> [Int; 3] {
+  (u, v) = ([b.x - a.x, b.y - a.y, b.z - a.z], [c.x - a.x, c.y - a.y, c.z - a.z])
+  [u[1] * v[2] - u[2] * v[1], u[2] * v[0] - u[0] * v[2], u[0] * v[1] - u[1] * v[0]]
+}
+
+// Whether the two triangles of these faces would be a bad split.
+fn are_bad(model: Str, grid: Grid?) -> Bool {
+  [m, n] = parse(model, grid).triangles.map(t => plain_normal(t.a, t.b, t.c))[..]
+    else panic("expected two")
+  m == [0, 0, 0] or n == [0, 0, 0] or m[0] * n[0] + m[1] * n[1] + m[2] * n[2] < 0
+}
+
 test "a mix of faces is read as if it had been exported as triangles" (
   faces: List<(Corner, Corner, Corner, Corner?)>,
 ) {
   vertices = "{three_vertices}v 0 0 1\nv 0.1 0 0\nv 2 2 2.5\n"
+  grid = grid_of(each("1", "0.1"))
   var mixed = copy vertices, exported = copy vertices
   for (a, b, c, fourth) in faces {
-    exported.add("f {a} {b} {c}\n")
     if fourth is some(d) {
       mixed.add("f {a} {b} {c} {d}\n")
-      exported.add("f {a} {c} {d}\n")
+      (from_a, from_b) = ("f {a} {b} {c}\nf {a} {c} {d}\n", "f {b} {c} {d}\nf {b} {d} {a}\n")
+      is_turned = are_bad(vertices + from_a, grid) and not are_bad(vertices + from_b, grid)
+      exported.add(if is_turned { from_b } else { from_a })
     } else {
       mixed.add("f {a} {b} {c}\n")
+      exported.add("f {a} {b} {c}\n")
     }
   }
 
-  grid = grid_of(each("1", "0.1"))
   expect parse(mixed, grid) == parse(exported, grid)
 }

@@ -79,3 +79,20 @@ proof fn tip_meets(s: Triangle, w: Weights, t: Triangle, total: Int) {
   m = Meeting { u: weights(w.a + a, w.b + b, w.c), v: weights(a, b, total) }
   prove m.is_in(s, t) and m.u.leave_shared_part(s, t)
 }
+
+// The triangles A B C and A C D can only intersect if they're seen to face opposite ways.
+pub proof fn only_opposed_halves_intersect(a: Point, b: Point, c: Point, d: Point) {
+  require Triangle { a, b, c }.spans_plane() and Triangle { a, b: c, c: d }.spans_plane()
+  require normal_x(a, b, c) * normal_x(a, c, d) >= 0
+  require normal_y(a, b, c) * normal_y(a, c, d) >= 0
+  require normal_z(a, b, c) * normal_z(a, c, d) >= 0
+
+  claim not are_intersecting(Triangle { a, b, c }, Triangle { a, b: c, c: d })
+
+  (s, t) = (triangle_of(a, b, c), triangle_of(a, c, d))
+  corners_differ(s)
+  corners_differ(t)
+  prove b != d
+  prove not lies_folded(c, a, b, d)
+  folds_decide(s, t, c, a, b)
+}

@@ -60,7 +60,7 @@ proof fn corners_differ(t: Triangle) {
   claim t.a != t.b and t.b != t.c and t.c != t.a
 }
 
-proof fn meeting_is_mutual(s: Triangle, t: Triangle) {
+pub proof fn meeting_is_mutual(s: Triangle, t: Triangle) {
   claim meet(s, t) == meet(t, s)
   claim meet_elsewhere(s, t) == meet_elsewhere(t, s)
 
