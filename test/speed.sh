@@ -1,0 +1,16 @@
+#!/bin/sh
+# Audits sound models that are easy to be slow on, with the built program, $PROGRAM. Each takes
+# seconds. It runs in an empty folder.
+set -eu
+
+shape() { awk -v shape="$1" -v n="$2" -f "$(dirname "$0")/shapes.awk"; }
+
+expect_quick_volume() {
+  name=$1 volume=$2
+  shift 2
+  timeout 45 "$PROGRAM" "$@" > report || { echo "$name: failed, or took too long"; exit 1; }
+  grep -qE "^volume: $volume(,|\$)" report || { echo "$name: $(grep ^volume report)"; exit 1; }
+}
+
+shape rod 22000 > model.obj
+expect_quick_volume 'a ribbed rod along x' 150832000/3 model.obj
