@@ -25,8 +25,40 @@ function rod(  s) {
   for (s = 0; s < 10 * n; s += 10) box(s + 3, s + 5, 4, 6, 4, 6)
 }
 
+# The same, with n ribs on each of three legs, so that no one direction suits all of the cavities.
+function bent_rod(  s) {
+  bend = 10 * n + 50
+  square(0, -2, 2); cap()
+  for (leg = 1; leg <= 3; leg += 0.5) {
+    if (leg % 1) { square(0, -2, 2); wall(); continue }
+    square(18, -2, 2); wall()
+    for (s = 20; s < 10 * n + 20; s += 10) rib(s, 10)
+  }
+  cap()
+  for (leg = 1; leg <= 3; leg++) for (s = 20; s < 10 * n + 20; s += 10) box(s + 3, s + 5, 4, 6, 4, 6)
+}
+
+# A heat sink with n wide fins, and 9 cavities scattered in each.
+function fins(  s, i, u, v) {
+  square(0, -2, 2); cap()
+  for (s = 0; s < 10 * n; s += 10) rib(s, 1000)
+  cap()
+  for (s = 0; s < 10 * n; s += 10) for (i = 0; i < 9; i++) {
+    u = 200 * i - 900 + int(100 * rand()); v = int(1800 * rand()) - 900
+    box(s + 3, s + 5, u, u + 2, v, v + 2)
+  }
+}
+
+# n separate cubes, as a measure of how long a simple model takes.
+function cubes(  i) {
+  for (i = 0; i < n; i++) box(2 * int(i / 100), 2 * int(i / 100) + 1, 2 * (i % 100), 2 * (i % 100) + 1, 0, 1)
+}
+
 BEGIN {
   leg = 1
   if (shape == "rod") rod()
+  else if (shape == "bent_rod") bent_rod()
+  else if (shape == "fins") fins()
+  else if (shape == "cubes") cubes()
   else exit 1
 }

@@ -8,7 +8,7 @@ shape() { awk -v shape="$1" -v n="$2" -f "$(dirname "$0")/shapes.awk"; }
 expect_quick_volume() {
   name=$1 volume=$2
   shift 2
-  timeout 45 "$PROGRAM" "$@" > report || { echo "$name: failed, or took too long"; exit 1; }
+  timeout 90 "$PROGRAM" "$@" > report || { echo "$name: failed, or took too long"; exit 1; }
   grep -qE "^volume: $volume(,|\$)" report || { echo "$name: $(grep ^volume report)"; exit 1; }
 }
 

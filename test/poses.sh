@@ -1,0 +1,43 @@
+#!/bin/sh
+# However a sound model lies, the built program, $PROGRAM, has to find the same shells in it, and
+# take about as long as on a simple model of its size. It runs in an empty folder.
+set -eu
+
+shape() { awk -v shape="$1" -v n="$2" -f "$(dirname "$0")/shapes.awk"; }
+
+# Saves the report, and prints the processor's milliseconds, which other work hardly changes.
+timed_audit() {
+  ("$PROGRAM" "$@" > report && times > used) || exit 1
+  awk -F '[ms ]+' 'NR == 2 { print int(1000 * (60 * ($1 + $3) + $2 + $4)) }' used
+}
+
+# Moves each coordinate on by this many axes, and multiplies it by the sign.
+pose() {
+  awk -v turn="$1" -v sign="$2" '$1 != "v" { print; next }
+    { print "v", sign * $(2 + turn), sign * $(2 + (turn + 1) % 3), sign * $(2 + (turn + 2) % 3) }'
+}
+
+triangles() { head -n 1 report | tr -dc '0-9 ' | awk '{ print $1 }'; }
+
+# A model may take four times as long for each triangle as these do. Those below are large enough
+# that work which grows with the square of their size takes longer than that.
+shape cubes 20000 > cubes.obj
+cubes_took=$(timed_audit cubes.obj)
+cubes_triangles=$(triangles)
+
+check_poses() {
+  shape "$1" "$2" > model.obj
+  rm -f shells
+  for lie in '0 1' '1 -1' '2 1'; do
+    pose $lie < model.obj > posed.obj
+    took=$(timed_audit posed.obj)
+    limit=$((4 * cubes_took * $(triangles) / cubes_triangles))
+    test "$took" -le "$limit" || { echo "$1, posed $lie: $took ms is over $limit"; exit 1; }
+    test -f shells || grep -E '^(shell|volume)' report > shells
+    grep -E '^(shell|volume)' report | cmp - shells
+  done
+}
+
+check_poses rod 4500
+check_poses bent_rod 4000
+check_poses fins 1500
