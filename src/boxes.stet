@@ -175,6 +175,18 @@ pub fn Tree.touching(self, target: Bounds) -> List<Int> {
   ids
 }
 
+// How many boxes a search for `target` tries. It stops counting soon after the limit.
+pub fn Tree.boxes_tried(self, target: Bounds, limit: Int) -> Int {
+  match self {
+    :leaf(entries) => entries.size
+    :branch(bounds, left, right) => {
+      if limit <= 0 or not bounds.touches(target) { return 1 }
+      tried = 1 + left.boxes_tried(target, limit - 1)
+      tried + right.boxes_tried(target, limit - tried)
+    }
+  }
+}
+
 fn Tree.collect(self, target: Bounds, edit ids: List<Int>) {
   claim every id: Int {
     if (old ids).has(id) { ids.has(id) }

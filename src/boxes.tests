@@ -36,21 +36,10 @@ test "copes with boxes at every scale" {
   for id, spot in spots { expect tree.touching(Bounds.at(spot)) == [id] }
 }
 
-fn Tree.boxes_tried(self, target: Bounds) -> Int {
-  match self {
-    :leaf(entries) => entries.size
-    :branch(bounds, left, right) => if bounds.touches(target) {
-      1 + left.boxes_tried(target) + right.boxes_tried(target)
-    } else {
-      1
-    }
-  }
-}
-
 // The mean number of boxes that are tried in a search for one of these.
 fn search_cost(boxes: [Bounds]) -> Int {
   tree = Tree.new(List.filled_by(boxes.size, id => Entry { id, bounds: boxes[id] }))
-  boxes.sum(target => tree.boxes_tried(target)) / boxes.size
+  boxes.sum(target => tree.boxes_tried(target, Int.max_value())) / boxes.size
 }
 
 // The tests below have 4,096 boxes that don't touch. A perfect tree would try 24 for each search.

@@ -21,7 +21,20 @@ pub fn Point.along(self, axis: Axis) -> Int {
   }
 }
 
+// Renames the axes in rotation, so that this one becomes x.
+pub fn Point.with_first(self, axis: Axis) -> Point {
+  match axis {
+    :x => self
+    :y => point(@y, @z, @x)
+    :z => point(@z, @x, @y)
+  }
+}
+
 pub fn Point.widened(self) -> wide.Vector { wide.vector(@x, @y, @z) }
+
+pub fn Triangle.with_first(self, axis: Axis) -> Triangle {
+  Triangle { a: @a.with_first(axis), b: @b.with_first(axis), c: @c.with_first(axis) }
+}
 
 pub fn Triangle.corners(self) -> [Point; 3] { [@a, @b, @c] }
 

@@ -1,10 +1,11 @@
 // Works out which shells are inside which. They have to be closed, and mustn't meet each other or
 // themselves. Then a shell is wholly inside another or wholly outside, and any one corner tells.
 import big { Integer }
+import parallel
 import ./boxes { Bounds, Entry, Tree }
-import ./geometry { Point, Triangle }
+import ./geometry { Axis, Point, Triangle }
 import ./intersections
-import ./rays { crossed_box_is_on_ray, crosses, is_crossed_oddly, is_inside, ray_from, surrounds }
+import ./rays { Ray, crossed_box_is_on_ray, crosses, is_crossed_oddly, is_inside, is_shown }
 
 part proofs/nesting
 
@@ -14,21 +15,34 @@ pub data Enclosure { triangles: List<Triangle>, six_volume: Integer }
 // The parent is the smallest shell around this one.
 pub data Place { parent: Int?, is_cavity: Bool }
 
+// A ray shows that the inner shell's first corner is inside the outer shell.
 pub spec fn is_around(shells: [Enclosure], outer: Int, inner: Int) -> Bool {
   opaque
 
   shells.get(outer) is some(around)
-    and shells.get(inner) is some(within)
-    and within.triangles.first() is some(first)
-    and surrounds(around.triangles, first.a)
+    and probe_of(shells, inner) is some(probe)
+    and is_shown(true, around.triangles, probe)
+}
+
+// A ray shows that it's outside.
+pub spec fn is_apart(shells: [Enclosure], outer: Int, inner: Int) -> Bool {
+  opaque
+
+  shells.get(outer) is some(around)
+    and probe_of(shells, inner) is some(probe)
+    and is_shown(false, around.triangles, probe)
+}
+
+spec fn probe_of(shells: [Enclosure], shell: Int) -> Point? {
+  shells.get(shell)?.triangles.first()?.a
 }
 
 pub spec fn size_of(shells: [Enclosure], shell: Int) -> Int {
   if shells.get(shell) is some(enclosure) { enclosure.six_volume.value() } else { 0 }
 }
 
-// A parent is another shell that's around this one and no smaller. If any larger shell is around
-// this one, then there is a parent, and it's no larger than that.
+// A parent is another shell that's around this one and no smaller. Any larger shell is apart from
+// this one, unless there is a parent that's no larger than that.
 pub spec fn is_parent(parent: Int?, shells: [Enclosure], inner: Int) -> Bool {
   (if parent is some(outer) {
     outer != inner
@@ -38,7 +52,7 @@ pub spec fn is_parent(parent: Int?, shells: [Enclosure], inner: Int) -> Bool {
     true
   })
     and every outer in 0..shells.size {
-      if is_around(shells, outer, inner) and size_of(shells, outer) > size_of(shells, inner) {
+      if not is_apart(shells, outer, inner) and size_of(shells, outer) > size_of(shells, inner) {
         parent is some(nearest) and size_of(shells, nearest) <= size_of(shells, outer)
       }
     }
@@ -145,24 +159,20 @@ fn orphans_inside(
 ) -> List<Int> {
   proved require has_probes(probe_tree, shells), is_orphan.size == shells.size
 
-  claim every inner: Int {
-    result.has(inner) == (is_orphan.get(inner) == true and is_around(shells, outer, inner))
+  claim every inner in result {
+    is_orphan.get(inner) == true and is_around(shells, outer, inner)
+  }
+
+  claim every inner in 0..shells.size {
+    if is_orphan[inner] { result.has(inner) or is_apart(shells, outer, inner) }
   }
 
   triangles = shells[outer].triangles
   bounds = box_of(triangles)
   nearby = probe_tree.touching(bounds)
-  prove every inner: Int {
-    is_around(shells, outer, inner)
-      == (nearby.has(inner)
-        and shells.get(inner) is some(shell)
-        and shell.triangles.first() is some(first)
-        and is_crossed_oddly(triangles, first.a))
-  } by {
+  prove every inner in 0..shells.size { nearby.has(inner) or is_apart(shells, outer, inner) } by {
     search_finds_probe(probe_tree, shells, bounds, inner)
-    if shells.get(inner) is some(shell) and shell.triangles.first() is some(first) {
-      ray_stays_in_box(triangles, bounds, first.a)
-    }
+    box_has_inside(triangles, bounds, shells[inner].triangles[0].a)
   }
 
   candidates = nearby.filter(inner => is_orphan[inner])
@@ -172,10 +182,32 @@ fn orphans_inside(
 
   if candidates.is_empty() { return [] }
 
-  tree = intersections.tree_of(triangles)
-  found = candidates.filter(inner => is_inside(shells[inner].triangles[0].a, triangles, tree))
-  prove found == candidates.filter(inner => is_around(shells, outer, inner))
-  found
+  those_inside(shells, outer, candidates, intersections.tree_of(triangles))
+}
+
+fn those_inside(shells: [Enclosure], outer: Int, candidates: [Int], tree: Tree) -> List<Int> {
+  require 0 <= outer < shells.size
+  proved require intersections.indexes(tree, shells[outer].triangles)
+
+  claim every inner in result { candidates.has(inner) and is_around(shells, outer, inner) }
+  claim every inner in candidates { result.has(inner) or is_apart(shells, outer, inner) }
+
+  answers = parallel.filled_by(candidates.size, k => surrounds(shells, outer, candidates[k], tree))
+  var inside = List<Int>()
+  for k, inner in candidates {
+    if answers[k] { inside.push(inner) }
+  }
+
+  inside
+}
+
+fn surrounds(shells: [Enclosure], outer: Int, inner: Int, tree: Tree) -> Bool {
+  require 0 <= outer < shells.size
+  proved require intersections.indexes(tree, shells[outer].triangles)
+
+  claim if result { is_around(shells, outer, inner) } else { is_apart(shells, outer, inner) }
+
+  is_inside(shells[inner].triangles[0].a, shells[outer].triangles, tree)
 }
 
 fn box_of(triangles: [Triangle]) -> Bounds {

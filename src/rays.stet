@@ -1,7 +1,9 @@
 // Tells whether a point is inside a closed shell, by counting the triangles that a ray from it
-// crosses.
+// crosses. A ray runs toward the positive end of an axis, whichever has least in its way.
 import ./boxes { Bounds, Entry, Tree }
-import ./geometry { Point, Sign, Triangle, determinant, normal_x, point, sign_of, turn }
+import ./geometry {
+  Axis, Point, Sign, Triangle, determinant, normal_along, normal_x, point, side, sign_of, turn,
+}
 import ./intersections { entries_of, indexes }
 import ./overlap { Weights }
 import ./surface { only_flips }
@@ -9,16 +11,15 @@ import ./surface { only_flips }
 part proofs/rays
 
 // The side of an edge that p is on, as it's seen along x. A tie is settled as if p were moved
-// toward
-// +y by an amount too small to matter, and toward +z by far less than that. So a ray never hits an
-// edge or a corner, where it could count twice.
+// toward +y by an amount too small to matter, and toward +z by far less than that. So a ray never
+// hits an edge or a corner, where it could count twice.
 pub spec fn nudged_side(from: Point, to: Point, p: Point) -> Int {
   if normal_x(from, to, p) != 0 { return sign_of(normal_x(from, to, p)) }
   if from.z != to.z { sign_of(from.z - to.z) } else { sign_of(to.y - from.y) }
 }
 
 // The ray runs toward +x, from a start that isn't on the triangle.
-pub spec fn crosses(start: Point, t: Triangle) -> Bool {
+spec fn crosses_along_x(start: Point, t: Triangle) -> Bool {
   opaque
 
   facing = sign_of(normal_x(t.a, t.b, t.c))
@@ -29,81 +30,133 @@ pub spec fn crosses(start: Point, t: Triangle) -> Bool {
     and nudged_side(t.c, t.a, start) == facing
 }
 
-pub spec fn is_crossed_oddly(triangles: [Triangle], start: Point) -> Bool {
-  triangles.count(t => crosses(start, t)) % 2 == 1
+pub data Ray { start: Point, axis: Axis }
+
+pub spec fn crosses(ray: Ray, t: Triangle) -> Bool {
+  opaque
+
+  crosses_along_x(ray.start.with_first(ray.axis), t.with_first(ray.axis))
 }
 
-// The second test only leaves out points beyond the shell's low end. The first would too, if the
-// shell is closed, but that isn't proved.
-pub spec fn surrounds(triangles: [Triangle], p: Point) -> Bool {
-  is_crossed_oddly(triangles, p) and any t in triangles { min(t.a.x, min(t.b.x, t.c.x)) <= p.x }
+pub spec fn is_crossed_oddly(triangles: [Triangle], ray: Ray) -> Bool {
+  triangles.count(t => crosses(ray, t)) % 2 == 1
 }
 
-// The weights give a point that's level with `start` in y and z, and beyond it in x.
-spec fn is_on_ray(w: Weights, t: Triangle, start: Point) -> Bool {
-  w.dot(t.a.x, t.b.x, t.c.x) > w.total() * start.x
-    and w.dot(t.a.y, t.b.y, t.c.y) == w.total() * start.y
-    and w.dot(t.a.z, t.b.z, t.c.z) == w.total() * start.z
+// Some ray from p says that it's inside, or that it's outside. The rays all agree if the shell is
+// closed and p isn't on it, but that isn't proved.
+pub spec fn is_shown(is_within: Bool, triangles: [Triangle], p: Point) -> Bool {
+  opaque
+
+  any axis: Axis {
+    is_crossed_oddly(triangles, Ray { start: p, axis }) == is_within
+  }
 }
 
-// A triangle is only crossed if the ray meets it. It always is if the ray passes through its
-// inside.
-pub proof fn crossings_are_real(start: Point, t: Triangle) {
-  claim if crosses(start, t) {
-    any w: Weights { w.are_inside() and is_on_ray(w, t, start) }
+// The weights give a point that's beyond the start on the ray's axis, and level on the other two.
+spec fn is_on_ray(w: Weights, t: Triangle, ray: Ray) -> Bool {
+  every axis: Axis {
+    ahead =
+      w.dot(t.a.along(axis), t.b.along(axis), t.c.along(axis)) - w.total() * ray.start.along(axis)
+    if axis == ray.axis { ahead > 0 } else { ahead == 0 }
+  }
+}
+
+// The ray passes through the inside of the triangle, and not along it.
+spec fn pierces_at(w: Weights, t: Triangle, ray: Ray) -> Bool {
+  w.a > 0
+    and w.b > 0
+    and w.c > 0
+    and is_on_ray(w, t, ray)
+    and normal_along(t.a, t.b, t.c, ray.axis) != 0
+}
+
+// A triangle is only crossed if the ray meets it. It always is if the ray pierces it.
+pub proof fn crossings_are_real(ray: Ray, t: Triangle) {
+  claim if crosses(ray, t) {
+    any w: Weights { w.are_inside() and is_on_ray(w, t, ray) }
   }
 
   claim every w: Weights {
-    if w.a > 0 and w.b > 0 and w.c > 0 and is_on_ray(w, t, start) and normal_x(t.a, t.b, t.c) != 0 {
-      crosses(start, t)
-    }
+    if pierces_at(w, t, ray) { crosses(ray, t) }
   }
 
-  if crosses(start, t) { crossing_is_on_ray(start, t) }
+  if crosses(ray, t) { crossing_is_on_ray(ray, t) }
   prove every w: Weights {
-    if w.a > 0 and w.b > 0 and w.c > 0 and is_on_ray(w, t, start) and normal_x(t.a, t.b, t.c) != 0 {
-      crosses(start, t)
-    }
+    if pierces_at(w, t, ray) { crosses(ray, t) }
   } by {
-    piercing_crosses(start, t, w)
+    piercing_crosses(ray, t, w)
   }
 }
 
 // It makes no difference which way a shell's triangles face.
-pub proof fn facing_is_ignored(turned: [Triangle], triangles: [Triangle], p: Point) {
+pub proof fn facing_is_ignored(turned: [Triangle], triangles: [Triangle], ray: Ray) {
   require only_flips(turned, triangles)
 
-  claim surrounds(turned, p) == surrounds(triangles, p)
+  claim is_crossed_oddly(turned, ray) == is_crossed_oddly(triangles, ray)
 
-  prove every i, t in triangles { crosses(p, turned[i]) == crosses(p, t) } by {
-    flip_keeps_crossing(p, t)
+  prove every i, t in triangles { crosses(ray, turned[i]) == crosses(ray, t) } by {
+    flip_keeps_crossing(ray, t)
   }
 }
 
 // A point is inside a shell if a ray from it crosses the shell an odd number of times.
-pub fn is_inside(start: Point, triangles: [Triangle], tree: Tree) -> Bool {
+pub fn is_inside(p: Point, triangles: [Triangle], tree: Tree) -> Bool {
   proved require indexes(tree, triangles)
 
-  claim result == is_crossed_oddly(triangles, start)
+  claim is_shown(result, triangles, p)
 
-  nearby = tree.touching(ray_from(start))
-  proof tree_has_crossings(tree, triangles, start, nearby)
-  crossings = nearby.count(id => ray_crosses(start, triangles[id]))
-  prove crossings == nearby.count(id => crosses_at(start, triangles, id))
+  crosses_oddly(clearest_ray(p, tree), triangles, tree)
+}
+
+// A ray that has little in its way tries fewer boxes than this, even among a million.
+const few_boxes = 256
+
+// Doubles a limit until some ray's search is within it, so the others are never followed far.
+fn clearest_ray(start: Point, tree: Tree) -> Ray {
+  claim result.start == start
+
+  var limit = few_boxes
+  loop {
+    for axis in Axis.all {
+      ray = Ray { start, axis }
+      if tree.boxes_tried(ray.bounds(), limit) < limit { return ray }
+    }
+
+    limit *= 2
+  }
+}
+
+fn crosses_oddly(ray: Ray, triangles: [Triangle], tree: Tree) -> Bool {
+  proved require indexes(tree, triangles)
+
+  claim result == is_crossed_oddly(triangles, ray)
+
+  nearby = tree.touching(ray.bounds())
+  proof tree_has_crossings(tree, triangles, ray, nearby)
+  crossings = nearby.count(id => ray_crosses(ray, triangles[id]))
+  prove crossings == nearby.count(id => crosses_at(ray, triangles, id))
   crossings % 2 == 1
 }
 
-pub fn ray_from(start: Point) -> Bounds {
-  Bounds { low: start, high: point(Int.max_value(), start.y, start.z) }
+pub fn Ray.bounds(self) -> Bounds {
+  far = Int.max_value()
+  end = match @axis {
+    :x => Point { ..@start, x: far }
+    :y => Point { ..@start, y: far }
+    :z => Point { ..@start, z: far }
+  }
+
+  Bounds { low: @start, high: end }
 }
 
-fn ray_crosses(start: Point, triangle: Triangle) -> Bool {
-  claim result == crosses(start, triangle)
+fn ray_crosses(ray: Ray, triangle: Triangle) -> Bool {
+  claim result == crosses(ray, triangle)
 
-  Triangle { a, b, c } = triangle
+  start = ray.start.with_first(ray.axis)
+  Triangle { a, b, c } = triangle.with_first(ray.axis)
   facing = turn(a, b, c, :x)
   facing != 0
-    and triangle.side_of(start) == -facing
+    and side(a, b, c, start) == -facing
     and [(a, b), (b, c), (c, a)].all(((from, to)) => nudged_turn(from, to, start) == facing)
 }
 

@@ -2,7 +2,7 @@
 import big { Integer }
 import random
 import ./audit
-import ./geometry { Point, Triangle, point }
+import ./geometry { Axis, Point, Triangle, point }
 import ./shapes
 import ./wide
 
@@ -126,6 +126,25 @@ test "linked rings are both bodies, though each passes through the other" {
   :solid(solid) = audit.examine(triangles) else panic("expected a solid")
   expect solid.shells.map(shell => shell.place.parent) == [none, none]
   expect solid.mass.six_volume == Integer.from_int(6 * 32)
+}
+
+test "a ribbed rod has the cavities in its ribs, and not the parts between them, however it lies" {
+  ribs = 30
+  var cells = List<Point>()
+  for rib in 0..ribs {
+    x = 6 * rib
+    cells.append(block(point(x, 0, 0), 3).filter(cell => cell != point(x + 1, 1, 1)))
+    cells.extend([point(x + 3, 0, 0), point(x + 4, 0, 0), point(x + 5, 0, 0), point(x + 4, 2, 2)])
+  }
+
+  axis = each(Axis.all)
+  var rng = random.new(Int(axis))
+  var triangles = surface(Set.of(cells.map(cell => cell.with_first(axis))), 0)
+  rng.shuffle(edit triangles)
+  :solid(solid) =
+    audit.examine(shapes.scrambled(triangles, edit rng)) else panic("expected a solid")
+  expect solid.mass.six_volume == Integer.from_int(6 * cells.size)
+  expect solid.shells.count(shell => shell.place.is_cavity) == ribs
 }
 
 test "every way to fill eight cells is faulted just where it's pinched" {

@@ -9,52 +9,45 @@ spec fn is_order(order: [Int]) -> Bool {
     and every shell in 0..order.size { order.has(shell) }
 }
 
-// The first place after k and before `end` in the order whose shell is around the one at k, or
-// `end`.
-spec fn first_around(shells: [Enclosure], order: [Int], k: Int, end: Int) -> Int {
-  require 0 <= k < order.size and end <= order.size
-  decreases max(end, 0)
-
-  claim result <= end
-    and (result == end or (k < result and is_around(shells, order[result], order[k])))
-  claim every j in k + 1..result { not is_around(shells, order[j], order[k]) }
-
-  if end <= k + 1 { return end }
-  earlier = first_around(shells, order, k, end - 1)
-  if earlier < end - 1 or is_around(shells, order[end - 1], order[k]) { earlier } else { end }
+// The shells after k in the order, and before `end`, are all apart from the one at k.
+spec fn are_apart(shells: [Enclosure], order: [Int], k: Int, end: Int) -> Bool {
+  0 <= k < order.size
+    and end <= order.size
+    and every j in k + 1..end { is_apart(shells, order[j], order[k]) }
 }
 
 // The first `end` shells in the order have adopted those that they should.
 spec fn are_adopted(parents: [Int?], shells: [Enclosure], order: [Int], end: Int) -> Bool {
   parents.size == order.size and 0 <= end <= order.size and every k, shell in order {
     parents.get(shell) is some(parent)
-      and if first_around(shells, order, k, end) < end {
-        parent == order[first_around(shells, order, k, end)]
+      and if parent is some(outer) {
+        is_around(shells, outer, shell)
+          and any j in k + 1..end { order[j] == outer and are_apart(shells, order, k, j) }
       } else {
-        parent is none
+        are_apart(shells, order, k, end)
       }
   }
 }
 
-proof fn ray_stays_in_box(triangles: [Triangle], bounds: Bounds, p: Point) {
+// A point that's beyond the box on one axis has a ray along another that misses everything.
+proof fn box_has_inside(triangles: [Triangle], bounds: Bounds, p: Point) {
   require is_box_of(bounds, triangles)
 
-  claim surrounds(triangles, p) == (Bounds.at(p).touches(bounds) and is_crossed_oddly(triangles, p))
+  claim Bounds.at(p).touches(bounds) or is_shown(false, triangles, p)
 
-  prove every t in triangles {
-    if crosses(p, t) { bounds.touches(ray_from(p)) }
-  } by {
-    crossed_box_is_on_ray(p, t)
+  if not Bounds.at(p).touches(bounds) {
+    ray = Ray { start: p, axis: if bounds.low.x <= p.x <= bounds.high.x { :x } else { :y } }
+    prove every t in triangles { not crosses(ray, t) } by { crossed_box_is_on_ray(ray, t) }
+    prove not is_crossed_oddly(triangles, ray)
   }
 }
 
 spec fn is_box_of(bounds: Bounds, triangles: [Triangle]) -> Bool {
-  (every t in triangles { bounds.covers(Bounds.of(t)) })
-    and any t in triangles { Bounds.of(t).low.x == bounds.low.x }
+  every t in triangles { bounds.covers(Bounds.of(t)) }
 }
 
 spec fn has_probes(tree: Tree, shells: [Enclosure]) -> Bool {
-  tree.is_sound() and every entry: Entry {
+  tree.is_sound() and (every shell in shells { shell.triangles.size > 0 }) and every entry: Entry {
     tree.holds(entry)
       == (shells.get(entry.id) is some(shell)
         and shell.triangles.first() is some(first)

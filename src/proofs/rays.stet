@@ -19,17 +19,40 @@ spec fn crossing_point(start: Point, t: Triangle) -> Weights {
   if normal_x(t.a, t.b, t.c) > 0 { areas(t, start) } else { areas(t, start).times(-1) }
 }
 
-proof fn crossing_is_on_ray(start: Point, t: Triangle) {
-  require crosses(start, t)
+// What `is_on_ray` comes to, once the ray's axis is x.
+spec fn is_ahead(w: Weights, t: Triangle, start: Point) -> Bool {
+  w.dot(t.a.x, t.b.x, t.c.x) > w.total() * start.x
+    and w.dot(t.a.y, t.b.y, t.c.y) == w.total() * start.y
+    and w.dot(t.a.z, t.b.z, t.c.z) == w.total() * start.z
+}
 
-  claim crossing_point(start, t).are_inside() and is_on_ray(crossing_point(start, t), t, start)
+proof fn renaming_keeps_ray(w: Weights, t: Triangle, ray: Ray) {
+  spec seen = t.with_first(ray.axis)
+  claim is_on_ray(w, t, ray) == is_ahead(w, seen, ray.start.with_first(ray.axis))
+  claim normal_along(t.a, t.b, t.c, ray.axis) == normal_x(seen.a, seen.b, seen.c)
+}
 
-  unfold crosses(start, t)
+proof fn crossing_is_ahead(start: Point, t: Triangle) {
+  require crosses_along_x(start, t)
+
+  claim crossing_point(start, t).are_inside() and is_ahead(crossing_point(start, t), t, start)
+
+  unfold crosses_along_x(start, t)
   areas_are_level(start, t)
 }
 
+proof fn crossing_is_on_ray(ray: Ray, t: Triangle) {
+  require crosses(ray, t)
+
+  spec w = crossing_point(ray.start.with_first(ray.axis), t.with_first(ray.axis))
+  claim w.are_inside() and is_on_ray(w, t, ray)
+
+  crossing_is_ahead(ray.start.with_first(ray.axis), t.with_first(ray.axis))
+  renaming_keeps_ray(w, t, ray)
+}
+
 proof fn weights_are_areas(start: Point, t: Triangle, w: Weights) {
-  require is_on_ray(w, t, start)
+  require is_ahead(w, t, start)
 
   spec whole = normal_x(t.a, t.b, t.c)
   claim areas(t, start).times(w.total()) == w.times(whole)
@@ -43,10 +66,10 @@ proof fn ratio_keeps_sign(j: Int, m: Int, k: Int, n: Int) {
   claim sign_of(m) == sign_of(n)
 }
 
-proof fn piercing_crosses(start: Point, t: Triangle, w: Weights) {
-  require w.a > 0 and w.b > 0 and w.c > 0, is_on_ray(w, t, start), normal_x(t.a, t.b, t.c) != 0
+proof fn piercing_crosses_along_x(start: Point, t: Triangle, w: Weights) {
+  require w.a > 0 and w.b > 0 and w.c > 0, is_ahead(w, t, start), normal_x(t.a, t.b, t.c) != 0
 
-  claim crosses(start, t)
+  claim crosses_along_x(start, t)
 
   whole = normal_x(t.a, t.b, t.c)
   weights_are_areas(start, t, w)
@@ -55,42 +78,56 @@ proof fn piercing_crosses(start: Point, t: Triangle, w: Weights) {
   ratio_keeps_sign(w.total(), areas(t, start).c, w.c, whole)
 }
 
-pub proof fn crossed_box_is_on_ray(start: Point, t: Triangle) {
-  claim if crosses(start, t) { Bounds.of(t).touches(ray_from(start)) }
+proof fn piercing_crosses(ray: Ray, t: Triangle, w: Weights) {
+  require pierces_at(w, t, ray)
 
-  if crosses(start, t) {
-    crossing_is_on_ray(start, t)
-    (w, box) = (crossing_point(start, t), Bounds.of(t))
+  claim crosses(ray, t)
+
+  renaming_keeps_ray(w, t, ray)
+  piercing_crosses_along_x(ray.start.with_first(ray.axis), t.with_first(ray.axis), w)
+}
+
+pub proof fn crossed_box_is_on_ray(ray: Ray, t: Triangle) {
+  claim if crosses(ray, t) { Bounds.of(t).touches(ray.bounds()) }
+
+  if crosses(ray, t) {
+    crossing_is_on_ray(ray, t)
+    (w, box) =
+      (crossing_point(ray.start.with_first(ray.axis), t.with_first(ray.axis)), Bounds.of(t))
     intersections.mean_is_within(t, w, :x, box.low.x, box.high.x)
     intersections.mean_is_within(t, w, :y, box.low.y, box.high.y)
     intersections.mean_is_within(t, w, :z, box.low.z, box.high.z)
   }
 }
 
-spec fn crosses_at(start: Point, triangles: [Triangle], id: Int) -> Bool {
-  triangles.get(id) is some(t) and crosses(start, t)
+spec fn crosses_at(ray: Ray, triangles: [Triangle], id: Int) -> Bool {
+  triangles.get(id) is some(t) and crosses(ray, t)
 }
 
 // The search gives each triangle that's crossed once.
-proof fn tree_has_crossings(tree: Tree, triangles: [Triangle], start: Point, nearby: [Int]) {
+proof fn tree_has_crossings(tree: Tree, triangles: [Triangle], ray: Ray, nearby: [Int]) {
   require indexes(tree, triangles)
-  require nearby == boxes.ids_touching(tree.entries(), ray_from(start))
+  require nearby == boxes.ids_touching(tree.entries(), ray.bounds())
 
-  claim nearby.count(id => crosses_at(start, triangles, id))
-    == triangles.count(t => crosses(start, t))
+  claim nearby.count(id => crosses_at(ray, triangles, id)) == triangles.count(t => crosses(ray, t))
 
   all = entries_of(triangles)
   prove every entry in all {
-    if crosses_at(start, triangles, entry.id) { entry.bounds.touches(ray_from(start)) }
+    if crosses_at(ray, triangles, entry.id) { entry.bounds.touches(ray.bounds()) }
   } by {
-    crossed_box_is_on_ray(start, triangles[entry.id])
+    crossed_box_is_on_ray(ray, triangles[entry.id])
   }
 
-  prove nearby.count(id => crosses_at(start, triangles, id)) == tree.entries().count(
-    entry => entry.bounds.touches(ray_from(start)) and crosses_at(start, triangles, entry.id)
-  )
+  prove nearby.count(id => crosses_at(ray, triangles, id)) == tree.entries()
+    .count(entry => entry.bounds.touches(ray.bounds()) and crosses_at(ray, triangles, entry.id))
 }
 
-proof fn flip_keeps_crossing(start: Point, t: Triangle) {
-  claim crosses(start, t.flipped()) == crosses(start, t)
+proof fn flip_keeps_crossing(ray: Ray, t: Triangle) {
+  claim crosses(ray, t.flipped()) == crosses(ray, t)
+
+  flip_keeps_crossing_along_x(ray.start.with_first(ray.axis), t.with_first(ray.axis))
+}
+
+proof fn flip_keeps_crossing_along_x(start: Point, t: Triangle) {
+  claim crosses_along_x(start, t.flipped()) == crosses_along_x(start, t)
 }
