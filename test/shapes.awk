@@ -49,6 +49,29 @@ function fins(  s, i, u, v) {
   }
 }
 
+# n L-shaped wires, which turn a corner side by side.
+function wires(  r) {
+  bend = 0
+  for (r = 4; r <= 4 * n; r += 4) {
+    leg = 1; ring(0, -r - 2, -r, 0, 2); cap()
+    leg = 1.5; ring(0, -r - 2, -r, 0, 2); wall()
+    leg = 2; ring(0, -r - 2, -r, 0, 2); wall(); cap()
+  }
+}
+
+function post(x, y, r) {
+  print "v", x * r, y * r, 0; print "v", x * (r + 2), y * (r + 2), 0
+  print "v", x * (r + 2), y * (r + 2), 2; print "v", x * r, y * r, 2
+}
+
+# n concentric square frames.
+function frames(  r) {
+  for (r = 4; r <= 4 * n; r += 4) {
+    post(1, 1, r); post(-1, 1, r); wall(); post(-1, -1, r); wall(); post(1, -1, r); wall()
+    post(1, 1, r); wall()
+  }
+}
+
 # n separate cubes, as a measure of how long a simple model takes.
 function cubes(  i) {
   for (i = 0; i < n; i++) box(2 * int(i / 100), 2 * int(i / 100) + 1, 2 * (i % 100), 2 * (i % 100) + 1, 0, 1)
@@ -59,6 +82,8 @@ BEGIN {
   if (shape == "rod") rod()
   else if (shape == "bent_rod") bent_rod()
   else if (shape == "fins") fins()
+  else if (shape == "wires") wires()
+  else if (shape == "frames") frames()
   else if (shape == "cubes") cubes()
   else exit 1
 }

@@ -14,3 +14,9 @@ expect_quick_volume() {
 
 shape rod 22000 > model.obj
 expect_quick_volume 'a ribbed rod along x' 150832000/3 model.obj
+
+shape wires 40000 > model.obj
+expect_quick_volume 'wires that turn a corner' 25600960000 model.obj
+
+shape frames 30000 > model.obj
+expect_quick_volume 'concentric frames' 57602880000 model.obj
