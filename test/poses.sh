@@ -11,6 +11,14 @@ timed_audit() {
   awk -F '[ms ]+' 'NR == 2 { print int(1000 * (60 * ($1 + $3) + $2 + $4)) }' used
 }
 
+# Puts the faces in a random order, so that each shell starts at a random corner.
+shuffled() {
+  awk '$1 == "v" { print; vertices++; next }
+    { for (i = 2; i <= NF; i++) $i += vertices + 1; at = 1 + int(++count * rand())
+      faces[count] = faces[at]; faces[at] = $0 }
+    END { for (i = 1; i <= count; i++) print faces[i] }'
+}
+
 # Moves each coordinate on by this many axes, and multiplies it by the sign.
 pose() {
   awk -v turn="$1" -v sign="$2" '$1 != "v" { print; next }
@@ -25,8 +33,9 @@ shape cubes 20000 > cubes.obj
 cubes_took=$(timed_audit cubes.obj)
 cubes_triangles=$(triangles)
 
+# Takes a shape, its count, and perhaps a filter for it.
 check_poses() {
-  shape "$1" "$2" > model.obj
+  shape "$1" "$2" | "${3:-cat}" > model.obj
   rm -f shells
   for lie in '0 1' '1 -1' '2 1'; do
     pose $lie < model.obj > posed.obj
@@ -41,3 +50,7 @@ check_poses() {
 check_poses rod 4500
 check_poses bent_rod 4000
 check_poses fins 1500
+check_poses wires 8000
+check_poses channels 8000 shuffled
+check_poses frames 6000 shuffled
+check_poses flasks 5000 shuffled

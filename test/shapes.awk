@@ -72,6 +72,15 @@ function frames(  r) {
   }
 }
 
+# n flasks, each within the next. Only a narrow neck keeps one from being a cavity of another.
+function flasks(  r, R) {
+  for (r = 4; r <= 4 * n; r += 4) {
+    R = r + 2
+    square(-R, -R, R); cap(); square(R, -R, R); wall(); square(R, -1, 1); wall()
+    square(r, -1, 1); wall(); square(r, -r, r); wall(); square(-r, -r, r); wall(); cap()
+  }
+}
+
 # n separate cubes, as a measure of how long a simple model takes.
 function cubes(  i) {
   for (i = 0; i < n; i++) box(2 * int(i / 100), 2 * int(i / 100) + 1, 2 * (i % 100), 2 * (i % 100) + 1, 0, 1)
@@ -84,6 +93,8 @@ BEGIN {
   else if (shape == "fins") fins()
   else if (shape == "wires") wires()
   else if (shape == "frames") frames()
+  else if (shape == "channels") { box(-9, 5 * n + 9, -5 * n - 9, 9, -9, 9); wires() }
+  else if (shape == "flasks") flasks()
   else if (shape == "cubes") cubes()
   else exit 1
 }
