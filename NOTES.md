@@ -8,7 +8,7 @@ On a grid, the first six are about the snapped model, less the triangles that we
 
 1. I get a volume only if my model is closed, has no pinches, and has no faces that intersect.
 2. The volume and the center of mass are exact, and six times the volume is a whole number.
-3. Cavities are subtracted, however their triangles faced in my file.
+3. Cavities are subtracted, however their triangles faced in my file, and however the model lies.
 4. Neighbors that merely share an edge are never called intersecting.
 5. Every fault that's reported is real, and names the triangles that have it.
 6. The model that's written has my triangles, in my order, each facing out of the material.

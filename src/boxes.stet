@@ -175,6 +175,33 @@ pub fn Tree.touching(self, target: Bounds) -> List<Int> {
   ids
 }
 
+// The same, but gives up as soon as it finds more than `limit` of them.
+pub fn Tree.touching_at_most(self, target: Bounds, limit: Int) -> List<Int>? {
+  claim if @is_sound() and result is some(found) {
+    every entry: Entry {
+      if @holds(entry) and entry.bounds.touches(target) { found.has(entry.id) }
+    }
+  }
+
+  var ids = List<Int>()
+  @collect(target, edit ids, limit)
+  if ids.size <= limit { ids } else { none }
+}
+
+pub fn Tree.touches(self, target: Bounds) -> Bool {
+  claim if @is_sound() and not result {
+    every entry: Entry {
+      if @holds(entry) { not entry.bounds.touches(target) }
+    }
+  }
+
+  match self {
+    :leaf(entries) => entries.any(entry => entry.bounds.touches(target))
+    :branch(bounds, left, right) =>
+      bounds.touches(target) and (left.touches(target) or right.touches(target))
+  }
+}
+
 // How many boxes a search for `target` tries. It stops counting soon after the limit.
 pub fn Tree.boxes_tried(self, target: Bounds, limit: Int) -> Int {
   match self {
@@ -187,26 +214,28 @@ pub fn Tree.boxes_tried(self, target: Bounds, limit: Int) -> Int {
   }
 }
 
-fn Tree.collect(self, target: Bounds, edit ids: List<Int>) {
+// Adds what it finds to `ids`, and stops once there are more than `limit` there.
+pub fn Tree.collect(self, target: Bounds, edit ids: List<Int>, limit: Int = Int.max_value()) {
+  claim ids.size >= old ids.size
   claim every id: Int {
     if (old ids).has(id) { ids.has(id) }
   }
 
-  claim if @is_sound() {
+  claim if @is_sound() and ids.size <= limit {
     every entry: Entry {
       if @holds(entry) and entry.bounds.touches(target) { ids.has(entry.id) }
     }
   }
 
-  claim if @is_sound() { ids == old ids + ids_touching(@entries(), target) }
+  claim if @is_sound() and ids.size <= limit { ids == old ids + ids_touching(@entries(), target) }
 
   match self {
     :leaf(entries) => for entry in entries {
       if entry.bounds.touches(target) { ids.push(entry.id) }
     }
-    :branch(bounds, left, right) => if bounds.touches(target) {
-      left.collect(target, edit ids)
-      right.collect(target, edit ids)
+    :branch(bounds, left, right) => if bounds.touches(target) and ids.size <= limit {
+      left.collect(target, edit ids, limit)
+      right.collect(target, edit ids, limit)
     }
   }
 }

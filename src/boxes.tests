@@ -16,7 +16,11 @@ test "finds each box that touches the target, once" (seed: Int, count: u8) {
   entries = List.filled_by(count, id => Entry { id, bounds: random_bounds(edit rng) })
   target = random_bounds(edit rng)
   expected = entries.filter(entry => have_common_point(entry.bounds, target)).map(entry => entry.id)
-  expect Tree.new(entries).touching(target).sorted() == expected
+  tree = Tree.new(entries)
+  expect tree.touching(target).sorted() == expected
+  expect tree.touches(target) == (expected.size > 0)
+  expect tree.touching_at_most(target, expected.size)?.sorted() == expected
+  expect tree.touching_at_most(target, expected.size - 1) is none
 }
 
 test "copes with many copies of the largest box" {

@@ -3,9 +3,9 @@
 import big { Integer }
 import parallel
 import ./boxes { Bounds, Entry, Tree }
-import ./geometry { Axis, Point, Triangle }
+import ./geometry { Point, Triangle }
 import ./intersections
-import ./rays { Ray, crossed_box_is_on_ray, crosses, is_crossed_oddly, is_inside, is_shown }
+import ./rays { is_box_of, is_inside, is_shown_inside, is_shown_outside }
 
 part proofs/nesting
 
@@ -21,7 +21,7 @@ pub spec fn is_around(shells: [Enclosure], outer: Int, inner: Int) -> Bool {
 
   shells.get(outer) is some(around)
     and probe_of(shells, inner) is some(probe)
-    and is_shown(true, around.triangles, probe)
+    and is_shown_inside(probe, around.triangles)
 }
 
 // A ray shows that it's outside.
@@ -30,7 +30,7 @@ pub spec fn is_apart(shells: [Enclosure], outer: Int, inner: Int) -> Bool {
 
   shells.get(outer) is some(around)
     and probe_of(shells, inner) is some(probe)
-    and is_shown(false, around.triangles, probe)
+    and is_shown_outside(probe, around.triangles)
 }
 
 spec fn probe_of(shells: [Enclosure], shell: Int) -> Point? {
@@ -169,20 +169,39 @@ fn orphans_inside(
 
   triangles = shells[outer].triangles
   bounds = box_of(triangles)
-  nearby = probe_tree.touching(bounds)
-  prove every inner in 0..shells.size { nearby.has(inner) or is_apart(shells, outer, inner) } by {
-    search_finds_probe(probe_tree, shells, bounds, inner)
-    box_has_inside(triangles, bounds, shells[inner].triangles[0].a)
+  nearby = probe_tree.touching_at_most(bounds, max_unsifted)
+  proof if nearby is some(few) { box_has_all_inside(probe_tree, shells, outer, bounds, few) }
+  if nearby is some(few) and not few.any(inner => is_orphan[inner]) { return [] }
+
+  tree = intersections.tree_of(triangles)
+  suspects = nearby else sifted(shells, outer, probe_tree, bounds, tree)
+  those_inside(shells, outer, suspects.filter(inner => is_orphan[inner]), tree)
+}
+
+// If a shell's box has no more probes than this, it's quicker to try each than to sift them.
+const max_unsifted = 64
+
+// The box of a shell that curves around others can hold any number of probes that are outside it.
+fn sifted(
+  shells: [Enclosure],
+  outer: Int,
+  probe_tree: Tree,
+  bounds: Bounds,
+  tree: Tree,
+) -> List<Int> {
+  require 0 <= outer < shells.size
+  proved require has_probes(probe_tree, shells), is_box_of(bounds, shells[outer].triangles)
+  proved require intersections.indexes(tree, shells[outer].triangles)
+
+  claim has_all_inside(result, shells, outer)
+
+  var suspects = List<Int>()
+  rays.sift(probe_tree, shells[outer].triangles, bounds, tree, edit suspects)
+  prove every inner in 0..shells.size { suspects.has(inner) or is_apart(shells, outer, inner) } by {
+    prove probe_tree.holds(probe_entry(shells, inner))
   }
 
-  candidates = nearby.filter(inner => is_orphan[inner])
-  prove every inner: Int {
-    candidates.has(inner) == (nearby.has(inner) and is_orphan.get(inner) == true)
-  }
-
-  if candidates.is_empty() { return [] }
-
-  those_inside(shells, outer, candidates, intersections.tree_of(triangles))
+  suspects
 }
 
 fn those_inside(shells: [Enclosure], outer: Int, candidates: [Int], tree: Tree) -> List<Int> {

@@ -42,14 +42,25 @@ pub spec fn is_crossed_oddly(triangles: [Triangle], ray: Ray) -> Bool {
   triangles.count(t => crosses(ray, t)) % 2 == 1
 }
 
-// Some ray from p says that it's inside, or that it's outside. The rays all agree if the shell is
-// closed and p isn't on it, but that isn't proved.
-pub spec fn is_shown(is_within: Bool, triangles: [Triangle], p: Point) -> Bool {
+// All rays from p agree if the shell is closed and p isn't on it, but that isn't proved.
+pub spec fn is_shown_inside(p: Point, triangles: [Triangle]) -> Bool {
   opaque
 
-  any axis: Axis {
-    is_crossed_oddly(triangles, Ray { start: p, axis }) == is_within
+  any axis: Axis { is_crossed_oddly(triangles, Ray { start: p, axis }) }
+}
+
+// The ray may start elsewhere, if there's no triangle between.
+pub spec fn is_shown_outside(p: Point, triangles: [Triangle]) -> Bool {
+  opaque
+
+  any ray: Ray {
+    is_open_between(p, ray.start, triangles) and not is_crossed_oddly(triangles, ray)
   }
+}
+
+// The points are the same, or no triangle's box touches the one that they span.
+spec fn is_open_between(p: Point, q: Point, triangles: [Triangle]) -> Bool {
+  p == q or every t in triangles { not Bounds.of(t).touches(Bounds.at(p).joined(Bounds.at(q))) }
 }
 
 // The weights give a point that's beyond the start on the ray's axis, and level on the other two.
@@ -103,9 +114,56 @@ pub proof fn facing_is_ignored(turned: [Triangle], triangles: [Triangle], ray: R
 pub fn is_inside(p: Point, triangles: [Triangle], tree: Tree) -> Bool {
   proved require indexes(tree, triangles)
 
-  claim is_shown(result, triangles, p)
+  claim if result { is_shown_inside(p, triangles) } else { is_shown_outside(p, triangles) }
 
   crosses_oddly(clearest_ray(p, tree), triangles, tree)
+}
+
+// Adds the ids of the points that may be inside a shell, whose box is `bounds`. A group of points
+// that no triangle comes near is all on one side, so one ray can rule it out.
+pub fn sift(points: Tree, triangles: [Triangle], bounds: Bounds, tree: Tree, edit ids: List<Int>) {
+  proved require points.is_sound() and indexes(tree, triangles) and is_box_of(bounds, triangles)
+
+  claim every id: Int {
+    if (old ids).has(id) { ids.has(id) }
+  }
+
+  claim every entry: Entry {
+    if points.holds(entry) and entry.bounds == Bounds.at(entry.bounds.low) {
+      ids.has(entry.id) or is_shown_outside(entry.bounds.low, triangles)
+    }
+  }
+
+  prove every p: Point {
+    Bounds.at(p).touches(bounds) or is_shown_outside(p, triangles)
+  } by {
+    box_has_inside(triangles, bounds, p)
+  }
+
+  if points is :branch(group, left, right) and group.touches(bounds) {
+    if tree.touches(group) {
+      sift(left, triangles, bounds, tree, edit ids)
+      sift(right, triangles, bounds, tree, edit ids)
+      return
+    }
+
+    ray = clearest_ray(group.low, tree)
+    if not crosses_oddly(ray, triangles, tree) {
+      prove every p: Point {
+        if group.covers(Bounds.at(p)) { is_shown_outside(p, triangles) }
+      } by {
+        open_group_is_outside(triangles, tree, group, ray, p)
+      }
+
+      return
+    }
+  }
+
+  points.collect(bounds, edit ids)
+}
+
+pub spec fn is_box_of(bounds: Bounds, triangles: [Triangle]) -> Bool {
+  every t in triangles { bounds.covers(Bounds.of(t)) }
 }
 
 // A ray that has little in its way tries fewer boxes than this, even among a million.

@@ -78,11 +78,11 @@ fn surface(filled: Set<Point>, shear: Int) -> List<Triangle> {
     }
   }
 
-  triangles.map(t => Triangle {
-    a: sheared(t.a, shear),
-    b: sheared(t.b, shear),
-    c: sheared(t.c, shear),
-  })
+  triangles.map(t => with_corners(t, p => sheared(p, shear)))
+}
+
+fn with_corners(t: Triangle, move: fn(Point) -> Point) -> Triangle {
+  Triangle { a: move(t.a), b: move(t.b), c: move(t.c) }
 }
 
 fn faces_same_way(s: Triangle, t: Triangle) -> Bool {
@@ -110,6 +110,33 @@ test "a sound model has the volume, center, facing and shells of its cubes" {
   air = block(point(-1, -1, -1), width + 2).filter(cell => not filled.has(cell))
   expect solid.shells.count(shell => shell.place.is_cavity) == count_pieces(air) - 1
   expect solid.shells.count(shell => not shell.place.is_cavity) == count_pieces(filled.keys())
+}
+
+// The specks come in clusters, so that the audit can rule out many with one ray.
+test "a speck in a sound model is a cavity just if it's in one of the model's cubes" (seed: Int) {
+  var rng = random.new(seed)
+  filled = random_sound_cells(edit rng)
+  grown = surface(filled, 0).map(t => with_corners(t, p => point(10 * p.x, 10 * p.y, 10 * p.z)))
+  var hosts = block(point(-1, -1, -1), width + 2)
+  var specks = List<Triangle>()
+  var are_cavities = List<Bool>()
+  rng.shuffle(edit hosts)
+  for host in hosts[..20] {
+    for spot in block(point(1, 1, 1), 2) {
+      corner = point(10 * host.x + 3 * spot.x, 10 * host.y + 3 * spot.y, 10 * host.z + 3 * spot.z)
+      specks.append(shapes.wedge(corner, 1))
+      are_cavities.push(filled.has(host))
+    }
+  }
+
+  shear = rng.between(-1, 1)
+  model =
+    shapes.scrambled((specks + grown).map(t => with_corners(t, p => sheared(p, shear))), edit rng)
+  :solid(solid) = audit.examine(model) else panic("expected a solid")
+  expect solid.shells[..are_cavities.size].map(shell => shell.place.is_cavity) == are_cavities
+  expect solid.mass.six_volume == Integer.from_int(
+    6000 * filled.size + are_cavities.sum(is_cavity => if is_cavity { -1 } else { 1 })
+  )
 }
 
 test "linked rings are both bodies, though each passes through the other" {

@@ -29,23 +29,6 @@ spec fn are_adopted(parents: [Int?], shells: [Enclosure], order: [Int], end: Int
   }
 }
 
-// A point that's beyond the box on one axis has a ray along another that misses everything.
-proof fn box_has_inside(triangles: [Triangle], bounds: Bounds, p: Point) {
-  require is_box_of(bounds, triangles)
-
-  claim Bounds.at(p).touches(bounds) or is_shown(false, triangles, p)
-
-  if not Bounds.at(p).touches(bounds) {
-    ray = Ray { start: p, axis: if bounds.low.x <= p.x <= bounds.high.x { :x } else { :y } }
-    prove every t in triangles { not crosses(ray, t) } by { crossed_box_is_on_ray(ray, t) }
-    prove not is_crossed_oddly(triangles, ray)
-  }
-}
-
-spec fn is_box_of(bounds: Bounds, triangles: [Triangle]) -> Bool {
-  every t in triangles { bounds.covers(Bounds.of(t)) }
-}
-
 spec fn has_probes(tree: Tree, shells: [Enclosure]) -> Bool {
   tree.is_sound() and (every shell in shells { shell.triangles.size > 0 }) and every entry: Entry {
     tree.holds(entry)
@@ -55,16 +38,35 @@ spec fn has_probes(tree: Tree, shells: [Enclosure]) -> Bool {
   }
 }
 
-proof fn search_finds_probe(tree: Tree, shells: [Enclosure], bounds: Bounds, inner: Int) {
-  require has_probes(tree, shells)
+spec fn probe_entry(shells: [Enclosure], shell: Int) -> Entry {
+  require 0 <= shell < shells.size and shells[shell].triangles.size > 0
 
-  claim boxes.ids_touching(tree.entries(), bounds).has(inner)
-    == (shells.get(inner) is some(shell)
-      and shell.triangles.first() is some(first)
-      and Bounds.at(first.a).touches(bounds))
+  Entry { id: shell, bounds: Bounds.at(shells[shell].triangles[0].a) }
+}
 
-  if shells.get(inner) is some(shell) and shell.triangles.first() is some(first) {
-    prove tree.entries().has(Entry { id: inner, bounds: Bounds.at(first.a) })
+spec fn has_all_inside(suspects: [Int], shells: [Enclosure], outer: Int) -> Bool {
+  every inner in 0..shells.size { suspects.has(inner) or is_apart(shells, outer, inner) }
+}
+
+proof fn box_has_all_inside(
+  tree: Tree,
+  shells: [Enclosure],
+  outer: Int,
+  bounds: Bounds,
+  found: [Int],
+) {
+  require has_probes(tree, shells),
+    0 <= outer < shells.size,
+    is_box_of(bounds, shells[outer].triangles)
+  require every entry: Entry {
+    if tree.holds(entry) and entry.bounds.touches(bounds) { found.has(entry.id) }
+  }
+
+  claim has_all_inside(found, shells, outer)
+
+  prove every inner in 0..shells.size { found.has(inner) or is_apart(shells, outer, inner) } by {
+    prove tree.holds(probe_entry(shells, inner))
+    rays.box_has_inside(shells[outer].triangles, bounds, shells[inner].triangles[0].a)
   }
 }
 

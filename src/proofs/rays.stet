@@ -131,3 +131,34 @@ proof fn flip_keeps_crossing(ray: Ray, t: Triangle) {
 proof fn flip_keeps_crossing_along_x(start: Point, t: Triangle) {
   claim crosses_along_x(start, t.flipped()) == crosses_along_x(start, t)
 }
+
+// A point that's beyond the box on one axis has a ray along another that misses everything.
+pub proof fn box_has_inside(triangles: [Triangle], bounds: Bounds, p: Point) {
+  require is_box_of(bounds, triangles)
+
+  claim Bounds.at(p).touches(bounds) or is_shown_outside(p, triangles)
+
+  if not Bounds.at(p).touches(bounds) {
+    ray = Ray { start: p, axis: if bounds.low.x <= p.x <= bounds.high.x { :x } else { :y } }
+    prove every t in triangles { not crosses(ray, t) } by { crossed_box_is_on_ray(ray, t) }
+    prove not is_crossed_oddly(triangles, ray)
+  }
+}
+
+proof fn open_group_is_outside(
+  triangles: [Triangle],
+  tree: Tree,
+  group: Bounds,
+  ray: Ray,
+  p: Point,
+) {
+  require indexes(tree, triangles), not is_crossed_oddly(triangles, ray), ray.start == group.low
+  require every entry: Entry {
+    if tree.holds(entry) { not entry.bounds.touches(group) }
+  }
+
+  claim if group.covers(Bounds.at(p)) { is_shown_outside(p, triangles) }
+
+  prove every id in 0..triangles.size { not Bounds.of(triangles[id]).touches(group) }
+  prove if group.covers(Bounds.at(p)) { is_open_between(p, ray.start, triangles) }
+}
