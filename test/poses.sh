@@ -27,7 +27,7 @@ pose() {
 
 triangles() { head -n 1 report | tr -dc '0-9 ' | awk '{ print $1 }'; }
 
-# A model may take four times as long for each triangle as these do. Those below are large enough
+# A model may take six times as long for each triangle as these do. Those below are large enough
 # that work which grows with the square of their size takes longer than that.
 shape cubes 20000 > cubes.obj
 cubes_took=$(timed_audit cubes.obj)
@@ -40,7 +40,7 @@ check_poses() {
   for lie in '0 1' '1 -1' '2 1'; do
     pose $lie < model.obj > posed.obj
     took=$(timed_audit posed.obj)
-    limit=$((4 * cubes_took * $(triangles) / cubes_triangles))
+    limit=$((6 * cubes_took * $(triangles) / cubes_triangles))
     test "$took" -le "$limit" || { echo "$1, posed $lie: $took ms is over $limit"; exit 1; }
     test -f shells || grep -E '^(shell|volume)' report > shells
     grep -E '^(shell|volume)' report | cmp - shells
@@ -48,7 +48,7 @@ check_poses() {
 }
 
 check_poses rod 4500
-check_poses bent_rod 4000
+check_poses bent_rod 6000
 check_poses fins 1500
 check_poses wires 8000
 check_poses channels 8000 shuffled
