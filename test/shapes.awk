@@ -81,6 +81,19 @@ function flasks(  r, R) {
   }
 }
 
+# A cylinder with n sides, of radius 50 and height 20, with each end a fan around its center.
+function cylinder(  i, j, z, angle) {
+  for (z = 0; z <= 20; z += 20) for (i = 0; i < n; i++) {
+    angle = 8 * atan2(1, 1) * i / n
+    printf "v %.4f %.4f %d\n", 50 * cos(angle), 50 * sin(angle), z
+  }
+  print "v 0 0 0\nv 0 0 20"
+  for (i = 1; i <= n; i++) {
+    j = i % n + 1
+    print "f", i, j, n + j, n + i; print "f", -2, j, i; print "f", -1, n + i, n + j
+  }
+}
+
 # n separate cubes, as a measure of how long a simple model takes.
 function cubes(  i) {
   for (i = 0; i < n; i++) box(2 * int(i / 100), 2 * int(i / 100) + 1, 2 * (i % 100), 2 * (i % 100) + 1, 0, 1)
@@ -95,6 +108,7 @@ BEGIN {
   else if (shape == "frames") frames()
   else if (shape == "channels") { box(-9, 5 * n + 9, -5 * n - 9, 9, -9, 9); wires() }
   else if (shape == "flasks") flasks()
+  else if (shape == "cylinder") cylinder()
   else if (shape == "cubes") cubes()
   else exit 1
 }

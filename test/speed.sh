@@ -20,3 +20,8 @@ expect_quick_volume 'wires that turn a corner' 25600960000 model.obj
 
 shape frames 30000 > model.obj
 expect_quick_volume 'concentric frames' 57602880000 model.obj
+
+shape cylinder 4000 | awk '$1 == "v" { $2 = sprintf("%.4f", $2 + 2000) } 1' > model.obj
+timeout 30 "$PROGRAM" --grid 0.000000001 model.obj > report ||
+  { echo 'a cylinder far from the origin: failed, or took too long'; exit 1; }
+grep -q '^center of mass: (2000, 0, 10)$' report
