@@ -1,6 +1,6 @@
 #!/bin/sh
-# However a sound model lies, the built program, $PROGRAM, has to find the same shells in it, and
-# take about as long as on a simple model of its size. It runs in an empty folder.
+# However and wherever a sound model lies, the built program, $PROGRAM, has to find the same shells
+# in it, and take about as long. It runs in an empty folder.
 set -eu
 
 shape() { awk -v shape="$1" -v n="$2" -f "$(dirname "$0")/shapes.awk"; }
@@ -54,3 +54,27 @@ check_poses wires 8000
 check_poses channels 8000 shuffled
 check_poses frames 6000 shuffled
 check_poses flasks 5000 shuffled
+
+# Moves a model by these amounts on the three axes.
+move() {
+  awk -v by="$1" 'BEGIN { split(by, d, " ") } $1 != "v" { print; next }
+    { printf "v %.4f %.4f %.4f\n", $2 + d[1], $3 + d[2], $4 + d[3] }'
+}
+
+# On the finest grid, these moves reach nearly to the ends of the coordinates' range.
+check_moves() {
+  shape "$1" "$2" > model.obj
+  move '0 0 0' < model.obj > moved.obj
+  limit=$((2 * $(timed_audit --grid 0.000000001 moved.obj) + 200))
+  grep -E '^(shell|volume)' report > shells
+  for by in '2000 0 0' '-9e9 9e9 -9e9'; do
+    move "$by" < model.obj > moved.obj
+    took=$(timed_audit --grid 0.000000001 moved.obj)
+    test "$took" -le "$limit" || { echo "$1, moved by $by: $took ms is over $limit"; exit 1; }
+    grep -E '^(shell|volume)' report | cmp - shells
+  done
+}
+
+check_moves cylinder 1000
+check_moves cubes 5000
+check_moves fins 100
