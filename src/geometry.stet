@@ -70,7 +70,7 @@ pub fn Triangle.normal(self) -> wide.Vector {
   claim result.y.value() == normal_y(@a, @b, @c)
   claim result.z.value() == normal_z(@a, @b, @c)
 
-  if @a.is_small() and @b.is_small() and @c.is_small() {
+  if @b.is_near(@a) and @c.is_near(@a) {
     return wide.Vector {
       x: Integer.from_i128(small_normal(@a, @b, @c, :x)),
       y: Integer.from_i128(small_normal(@a, @b, @c, :y)),
@@ -125,11 +125,16 @@ fn wide_sign(n: Integer) -> Sign {
   n.sign()
 }
 
-// Up to this size a determinant fits in an i128. Larger points take a slower path.
-const max_small = 1 << 40
+// A determinant fits in an i128 if its points are this close to the first, wherever that is. Points
+// that are farther apart take a slower path.
+const max_near = 1 << 41
 
-fn Point.is_small(self) -> Bool {
-  -max_small <= @x <= max_small and -max_small <= @y <= max_small and -max_small <= @z <= max_small
+fn are_near(m: Int, n: Int) -> Bool {
+  m.checked_sub(n) is some(gap) and -max_near <= gap <= max_near
+}
+
+fn Point.is_near(self, other: Point) -> Bool {
+  are_near(@x, other.x) and are_near(@y, other.y) and are_near(@z, other.z)
 }
 
 // Returns 1 if d is in front of the plane through a, b and c, -1 if it's behind, and 0 if it's on
@@ -137,7 +142,7 @@ fn Point.is_small(self) -> Bool {
 pub fn side(a: Point, b: Point, c: Point, d: Point) -> Sign {
   claim result == sign_of(determinant(a, b, c, d))
 
-  if not (a.is_small() and b.is_small() and c.is_small() and d.is_small()) {
+  if not (b.is_near(a) and c.is_near(a) and d.is_near(a)) {
     return wide_sign(wide_determinant(a, b, c, d))
   }
 
@@ -160,9 +165,7 @@ pub fn turn(a: Point, b: Point, c: Point, axis: Axis) -> Sign {
   claim if axis == :y { result == sign_of(normal_y(a, b, c)) }
   claim if axis == :z { result == sign_of(normal_z(a, b, c)) }
 
-  if a.is_small() and b.is_small() and c.is_small() {
-    return Int(small_normal(a, b, c, axis).sign())
-  }
+  if b.is_near(a) and c.is_near(a) { return Int(small_normal(a, b, c, axis).sign()) }
 
   normal = Triangle { a, b, c }.normal()
   match axis {
