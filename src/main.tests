@@ -241,6 +241,77 @@ test "a small cavity is measured on a finer grid" with scenarios {
   })
 }
 
+test "a coarse grid can move a cavity out of its body, and a finer one shows that" with scenarios {
+  input = """
+    v 0.4 0.4 0.4
+    v 20.4 0.4 0.4
+    v 0.4 20.4 0.4
+    v 0.4 0.4 20.4
+    v 6.6 6.6 6.6
+    v 7.6 6.6 5.6
+    v 6.6 7.6 5.6
+    v 7.6 6.6 6.6
+    f 1 3 2
+    f 1 2 4
+    f 2 3 4
+    f 1 4 3
+    f 5 6 7
+    f 5 8 6
+    f 6 8 7
+    f 5 7 8
+
+    """
+
+  stdout = """
+    solid: 8 triangles in 2 shells
+    grid 1: 8 triangles moved, 0 dropped
+    shell 1: body, 4 triangles starting at triangle 1, encloses 4000/3, about 1333.333333
+    shell 2: body, 4 triangles starting at triangle 5, encloses 1/6, about 0.166667
+    triangles that faced the wrong way: 4
+    volume: 2667/2, about 1333.5
+    six times the volume, in grid cells: 8001
+    center of mass: (80015/16002, 17781/3556, 26671/5334), about (5.000312, 5.000281, 5.000187)
+
+    """
+
+  with_tool(() => {
+    expect run_command("--grid 1", input: input) == CommandResult { stdout }
+    expect run_command("--grid 0.1", input: input).stdout.contains("shell 2: cavity in shell 1")
+  })
+}
+
+test "a tiny cavity that snaps onto a corner of its body is only counted as dropped"
+    with scenarios {
+  input = """
+    v 0 0 0
+    v 6 0 0
+    v 0 6 0
+    v 0 0 6
+    v 0.01 0.01 0.01
+    v 0.03 0.01 0.01
+    v 0.01 0.03 0.01
+    v 0.01 0.01 0.03
+    f 1 3 2
+    f 1 2 4
+    f 2 3 4
+    f 1 4 3
+    f 5 6 7
+    f 5 8 6
+    f 6 8 7
+    f 5 7 8
+
+    """
+
+  with_tool(() => {
+    coarse = run_command("--grid 0.1", input: input)
+    expect coarse.exit_code == 0
+    expect coarse.stdout.starts_with(
+      "solid: 4 triangles in 1 shell\ngrid 0.1: 4 triangles moved, 4 dropped\n"
+    )
+    expect run_command("--grid 0.01", input: input).stdout.contains("shell 2: cavity in shell 1")
+  })
+}
+
 test "a wrong step exits with 2" with scenarios {
   step = each("0", "-1", "1e-3")
   with_tool(() => {
