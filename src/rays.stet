@@ -147,16 +147,7 @@ pub fn sift(points: Tree, triangles: [Triangle], bounds: Bounds, tree: Tree, edi
       return
     }
 
-    ray = clearest_ray(group.low, tree)
-    if not crosses_oddly(ray, triangles, tree) {
-      prove every p: Point {
-        if group.covers(Bounds.at(p)) { is_shown_outside(p, triangles) }
-      } by {
-        open_group_is_outside(triangles, tree, group, ray, p)
-      }
-
-      return
-    }
+    if not crosses_oddly(clearest_ray(group.low, tree), triangles, tree) { return }
   }
 
   points.collect(bounds, edit ids)

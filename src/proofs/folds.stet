@@ -90,8 +90,6 @@ pub proof fn only_opposed_halves_intersect(a: Point, b: Point, c: Point, d: Poin
   claim not are_intersecting(Triangle { a, b, c }, Triangle { a, b: c, c: d })
 
   (s, t) = (triangle_of(a, b, c), triangle_of(a, c, d))
-  corners_differ(s)
-  corners_differ(t)
   prove b != d
   prove not lies_folded(c, a, b, d)
   folds_decide(s, t, c, a, b)

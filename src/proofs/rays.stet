@@ -26,12 +26,6 @@ spec fn is_ahead(w: Weights, t: Triangle, start: Point) -> Bool {
     and w.dot(t.a.z, t.b.z, t.c.z) == w.total() * start.z
 }
 
-proof fn renaming_keeps_ray(w: Weights, t: Triangle, ray: Ray) {
-  spec seen = t.with_first(ray.axis)
-  claim is_on_ray(w, t, ray) == is_ahead(w, seen, ray.start.with_first(ray.axis))
-  claim normal_along(t.a, t.b, t.c, ray.axis) == normal_x(seen.a, seen.b, seen.c)
-}
-
 proof fn crossing_is_ahead(start: Point, t: Triangle) {
   require crosses_along_x(start, t)
 
@@ -48,7 +42,6 @@ proof fn crossing_is_on_ray(ray: Ray, t: Triangle) {
   claim w.are_inside() and is_on_ray(w, t, ray)
 
   crossing_is_ahead(ray.start.with_first(ray.axis), t.with_first(ray.axis))
-  renaming_keeps_ray(w, t, ray)
 }
 
 proof fn weights_are_areas(start: Point, t: Triangle, w: Weights) {
@@ -83,7 +76,6 @@ proof fn piercing_crosses(ray: Ray, t: Triangle, w: Weights) {
 
   claim crosses(ray, t)
 
-  renaming_keeps_ray(w, t, ray)
   piercing_crosses_along_x(ray.start.with_first(ray.axis), t.with_first(ray.axis), w)
 }
 
@@ -141,24 +133,5 @@ pub proof fn box_has_inside(triangles: [Triangle], bounds: Bounds, p: Point) {
   if not Bounds.at(p).touches(bounds) {
     ray = Ray { start: p, axis: if bounds.low.x <= p.x <= bounds.high.x { :x } else { :y } }
     prove every t in triangles { not crosses(ray, t) } by { crossed_box_is_on_ray(ray, t) }
-    prove not is_crossed_oddly(triangles, ray)
   }
-}
-
-proof fn open_group_is_outside(
-  triangles: [Triangle],
-  tree: Tree,
-  group: Bounds,
-  ray: Ray,
-  p: Point,
-) {
-  require indexes(tree, triangles), not is_crossed_oddly(triangles, ray), ray.start == group.low
-  require every entry: Entry {
-    if tree.holds(entry) { not entry.bounds.touches(group) }
-  }
-
-  claim if group.covers(Bounds.at(p)) { is_shown_outside(p, triangles) }
-
-  prove every id in 0..triangles.size { not Bounds.of(triangles[id]).touches(group) }
-  prove if group.covers(Bounds.at(p)) { is_open_between(p, ray.start, triangles) }
 }

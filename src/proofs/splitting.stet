@@ -12,7 +12,6 @@ pub proof fn split_covers_flat_face(face: Outline) {
 
   if face.is_flat_and_simple() {
     one_split_is_good(face)
-    start_is_ignored(face)
     good_split_does_not_overlap(cut)
   }
 }
@@ -49,7 +48,6 @@ proof fn view_decides(face: Outline, axis: Axis) {
   claim if product > 0 { not has_bad_split(face) }
   claim if product < 0 { has_bad_split(face) }
 
-  unfold has_bad_split(face)
   parallels_agree(normal_of(face.a, face.b, face.c), normal_of(face.a, face.c, face.d))
 }
 
@@ -63,7 +61,6 @@ proof fn good_split_does_not_overlap(face: Outline) {
   view_decides(face, :x)
   view_decides(face, :y)
   view_decides(face, :z)
-  prove s.spans_plane() and t.spans_plane() by { unfold has_bad_split(face) }
   contact.only_opposed_halves_intersect(face.a, face.b, face.c, face.d)
 }
 
@@ -136,7 +133,7 @@ proof fn straight_corner_runs_on(face: Outline, axis: Axis) {
   a_diagonal_has_the_crossing(face, Shares { a: c - b, b: c - a, c: b - a, d: 0 })
 }
 
-// An outline can't run straight on at every corner, and still come back to its start.
+// An outline can't run straight on at B, C and D, and still come back to A.
 proof fn straight_outline_stays_put(face: Outline, axis: Axis) {
   require face.is_flat_and_simple(), has_bad_split(face), has_bad_split(face.started_at_b())
 
@@ -148,12 +145,9 @@ proof fn straight_outline_stays_put(face: Outline, axis: Axis) {
   from_b = face.started_at_b()
   from_c = from_b.started_at_b()
   start_is_ignored(face)
-  start_is_ignored(from_b)
-  start_is_ignored(from_c)
   straight_corner_runs_on(face, axis)
   straight_corner_runs_on(from_b, axis)
   straight_corner_runs_on(from_c, axis)
-  straight_corner_runs_on(from_c.started_at_b(), axis)
 }
 
 proof fn one_split_is_good(face: Outline) {
