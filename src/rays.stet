@@ -100,13 +100,18 @@ pub proof fn crossings_are_real(ray: Ray, t: Triangle) {
 }
 
 // It makes no difference which way a shell's triangles face.
-pub proof fn facing_is_ignored(turned: [Triangle], triangles: [Triangle], ray: Ray) {
+pub proof fn facing_is_ignored(turned: [Triangle], triangles: [Triangle], p: Point) {
   require only_flips(turned, triangles)
 
-  claim is_crossed_oddly(turned, ray) == is_crossed_oddly(triangles, ray)
+  claim is_shown_inside(p, turned) == is_shown_inside(p, triangles)
+  claim is_shown_outside(p, turned) == is_shown_outside(p, triangles)
 
-  prove every i, t in triangles { crosses(ray, turned[i]) == crosses(ray, t) } by {
-    flip_keeps_crossing(ray, t)
+  prove every ray: Ray {
+    is_crossed_oddly(turned, ray) == is_crossed_oddly(triangles, ray)
+      and is_open_between(p, ray.start, turned) == is_open_between(p, ray.start, triangles)
+  } by {
+    flips_keep_crossings(turned, triangles, ray)
+    prove every i, t in triangles { Bounds.of(turned[i]) == Bounds.of(t) }
   }
 }
 

@@ -114,6 +114,16 @@ proof fn tree_has_crossings(tree: Tree, triangles: [Triangle], ray: Ray, nearby:
     .count(entry => entry.bounds.touches(ray.bounds()) and crosses_at(ray, triangles, entry.id))
 }
 
+proof fn flips_keep_crossings(turned: [Triangle], triangles: [Triangle], ray: Ray) {
+  require only_flips(turned, triangles)
+
+  claim is_crossed_oddly(turned, ray) == is_crossed_oddly(triangles, ray)
+
+  prove every i, t in triangles { crosses(ray, turned[i]) == crosses(ray, t) } by {
+    flip_keeps_crossing(ray, t)
+  }
+}
+
 proof fn flip_keeps_crossing(ray: Ray, t: Triangle) {
   claim crosses(ray, t.flipped()) == crosses(ray, t)
 
