@@ -24,6 +24,7 @@ On a grid, the first six are about the snapped model, less the triangles that we
     corners, and as quickly.
 12. A flat face with four corners, whose outline doesn't cross or touch itself, is covered exactly by
     two triangles with area, wherever it starts.
+13. Moving my model doesn't make its audit take more than about twice as long.
 
 ## Other rules
 - Any contact between two triangles, other than at the corners or the edge that they share, counts
