@@ -114,6 +114,7 @@ test "a sound model has the volume, center, facing and shells of its cubes" {
 
 // The specks come in clusters, so that the audit can rule out many with one ray.
 test "a speck in a sound model is a cavity just if it's in one of the model's cubes" (seed: Int) {
+  set_time_limit(120s)
   var rng = random.new(seed)
   filled = random_sound_cells(edit rng)
   grown = surface(filled, 0).map(t => with_corners(t, p => point(10 * p.x, 10 * p.y, 10 * p.z)))

@@ -95,8 +95,8 @@ function cylinder(  i, j, z, angle) {
 }
 
 # n separate cubes, as a measure of how long a simple model takes.
-function cubes(  i) {
-  for (i = 0; i < n; i++) box(2 * int(i / 100), 2 * int(i / 100) + 1, 2 * (i % 100), 2 * (i % 100) + 1, 0, 1)
+function cubes(  i, s, u) {
+  for (i = 0; i < n; i++) { s = 2 * int(i / 100); u = 2 * (i % 100); box(s, s + 1, u, u + 1, 0, 1) }
 }
 
 BEGIN {
