@@ -111,7 +111,6 @@ pub proof fn facing_is_ignored(turned: [Triangle], triangles: [Triangle], p: Poi
       and is_open_between(p, ray.start, turned) == is_open_between(p, ray.start, triangles)
   } by {
     flips_keep_crossings(turned, triangles, ray)
-    prove every i, t in triangles { Bounds.of(turned[i]) == Bounds.of(t) }
   }
 }
 
