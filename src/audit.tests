@@ -2,14 +2,8 @@ import random
 import sim
 import tasks
 import ./geometry { point }
-import ./shapes
-
-const origin = point(0, 0, 0)
-
-fn solid_of(triangles: [Triangle]) -> Solid {
-  :solid(solid) = examine(triangles) else panic("expected a solid")
-  solid
-}
+import ./helpers { solid_of }
+import ./shapes { origin }
 
 fn faults_of(triangles: [Triangle]) -> List<Fault> {
   :faulty(faults) = examine(triangles) else panic("expected faults")

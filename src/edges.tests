@@ -1,8 +1,6 @@
 import ./geometry { Triangle, point }
 import ./mesh { weld }
-import ./shapes
-
-const origin = point(0, 0, 0)
+import ./shapes { origin }
 
 fn faults_of(triangles: [Triangle]) -> List<Fault> {
   mesh = weld(triangles)

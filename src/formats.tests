@@ -2,9 +2,9 @@ import big { Integer }
 import tasks
 import ./audit
 import ./geometry { Triangle, point }
+import ./helpers { grid_of, solid_of, text_of }
 import ./reading { Flaw, Unreadable }
 import ./shapes
-import ./steps { grid_of }
 
 const triangle = Triangle { a: point(0, 0, -3), b: point(10, 0, 0), c: point(0, 1, 0) }
 
@@ -164,10 +164,7 @@ test "damaged input is refused or audited" (format: u8, changes: List<(u16, u8?)
 }
 
 fn written(triangles: [Triangle], file_name: Str, grid: Grid? = none) -> Text {
-  :solid(solid) = audit.examine(triangles) else panic("expected a solid")
-  var bytes = List<u8>()
-  write(solid, grid, file_name, piece => bytes.extend(piece))
-  bytes.into_text() else panic("both formats are text")
+  text_of(add => write(solid_of(triangles), grid, file_name, add))
 }
 
 test "what's written reads back exactly" (a: Int, b: Int) {

@@ -1,6 +1,5 @@
 import random
-
-const origin = point(0, 0, 0)
+import ./shapes { origin }
 
 test "the front is the side from which the corners run counterclockwise" {
   size = each(1, max_near, max_near + 1, Int.max_value())

@@ -1,4 +1,4 @@
-import ./steps { grid_of }
+import ./helpers { grid_of }
 
 test "a step is shown without needless zeros" {
   (given, shown) = each(

@@ -1,5 +1,5 @@
 import ./geometry { point }
-import ./steps { grid_of }
+import ./helpers { grid_of }
 
 // Points 0, 1 and 2 are in line.
 fn triangle_of(ids: [Int]) -> Triangle {

@@ -1,6 +1,6 @@
 import ./geometry { Point, point }
+import ./helpers { grid_of }
 import ./reading { Unreadable }
-import ./steps { grid_of }
 
 const three_vertices = "v 0 0 0\nv 1 0 0\nv 0 1 0\n"
 const triangle = Triangle { a: point(0, 0, 0), b: point(1, 0, 0), c: point(0, 1, 0) }

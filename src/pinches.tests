@@ -1,9 +1,7 @@
 import ./edges { collect }
 import ./geometry { Triangle, point }
 import ./mesh { weld }
-import ./shapes
-
-const origin = point(0, 0, 0)
+import ./shapes { origin }
 
 fn faults_of(triangles: [Triangle]) -> List<Fault> {
   mesh = weld(triangles)

@@ -1,17 +1,14 @@
 import ./audit { examine }
 import ./geometry { Triangle, point }
+import ./helpers { grid_of, text_of }
 import ./reading { Parsed }
-import ./shapes
-import ./steps { grid_of }
+import ./shapes { origin }
 
-const origin = point(0, 0, 0)
 const dot = Triangle { a: origin, b: origin, c: origin }
 
 fn lines_for(triangles: [Triangle], grid: Grid? = none, moved_count: Int = 0) -> List<Text> {
   model = Model(Parsed { triangles, moved_count }, grid)
-  var bytes = List<u8>()
-  write(examine(model.triangles), model, piece => bytes.extend(piece))
-  text = bytes.into_text() else panic("a report is text")
+  text = text_of(add => write(examine(model.triangles), model, add))
   text.lines().map(line => "{line}")
 }
 

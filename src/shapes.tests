@@ -2,6 +2,8 @@
 import random
 import ./geometry { Point, Triangle, point }
 
+pub const origin = point(0, 0, 0)
+
 pub fn tetrahedron(a: Point, b: Point, c: Point, d: Point) -> List<Triangle> {
   [(a, c, b), (a, b, d), (b, c, d), (c, a, d)].map(((p, q, r)) => Triangle { a: p, b: q, c: r })
 }

@@ -1,5 +1,5 @@
 import big { Integer }
-import ./steps { grid_of }
+import ./helpers { grid_of }
 
 fn snap(text: Str, step: Str) -> Snapped? {
   snap_decimal(decimal.split(text) else panic("expected a number"), grid_of(step))

@@ -4,10 +4,10 @@ import ./audit
 import ./clipping
 import ./faults { Fault, Problem }
 import ./geometry { Point, Triangle, point }
+import ./helpers { grid_of, text_of }
 import ./model { Model }
 import ./reading { Parsed }
 import ./report
-import ./steps { grid_of }
 
 // Three of these are in line, and five are in one plane.
 const spots = [
@@ -121,9 +121,7 @@ test "on a grid, each triangle is dropped, vanishes, or has its faults under its
 ) {
   triangles = triangles_of(soup)
   model = Model(Parsed { triangles }, grid_of("1"))
-  var bytes = List<u8>()
-  report.write(audit.examine(model.triangles), model, piece => bytes.extend(piece))
-  text = bytes.into_text() else panic("a report is text")
+  text = text_of(add => report.write(audit.examine(model.triangles), model, add))
 
   expected = expected_faults(soup, triangles)
   var dropped = 0

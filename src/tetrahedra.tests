@@ -2,8 +2,8 @@
 // it on trust that odd crossings mean inside, and that a positive volume means facing out.
 import big { Integer }
 import random
-import ./audit
 import ./geometry { Point, Triangle, point }
+import ./helpers { solid_of }
 import ./shapes
 
 type Corners = [Point; 4]
@@ -86,8 +86,7 @@ fn check_audit(seed: Int) -> Int {
     total += if is_cavity { -six_volume(corners) } else { six_volume(corners) }
   }
 
-  :solid(solid) =
-    audit.examine(outward.map(t => t.flipped_if(rng.chance(0.5)))) else panic("expected a solid")
+  solid = solid_of(outward.map(t => t.flipped_if(rng.chance(0.5))))
   expect solid.triangles == outward
   expect solid.mass.six_volume == Integer.from_int(total)
   for i, inner in placed {
@@ -105,6 +104,6 @@ test "nested tetrahedra have the parents, facing and volume that their sides giv
   _ = check_audit(seed)
 }
 
-test "the same, for models that are known to reach a cavity in an island" {
+test "tetrahedra that are nested as deep as a cavity in an island are audited rightly" {
   expect List.filled_by(40, seed => check_audit(seed)).count(depth => depth >= 3) >= 5
 }

@@ -3,16 +3,17 @@ import big { Integer }
 import random
 import ./audit
 import ./geometry { Axis, Point, Triangle, point }
+import ./helpers { solid_of }
 import ./shapes
 import ./wide
 
 const width = 7
 
 // In the order of the sides of `shapes.box`.
-const steps = [(-1, 0, 0), (1, 0, 0), (0, -1, 0), (0, 1, 0), (0, 0, -1), (0, 0, 1)]
+const directions = [(-1, 0, 0), (1, 0, 0), (0, -1, 0), (0, 1, 0), (0, 0, -1), (0, 0, 1)]
 
 fn beside(cell: Point) -> List<Point> {
-  steps.map(((x, y, z)) => point(cell.x + x, cell.y + y, cell.z + z))
+  directions.map(((x, y, z)) => point(cell.x + x, cell.y + y, cell.z + z))
 }
 
 fn block(low: Point, size: Int) -> List<Point> {
@@ -95,7 +96,7 @@ test "a sound model has the volume, center, facing and shells of its cubes" {
   shear = rng.between(-1, 1)
   var outward = surface(filled, shear)
   rng.shuffle(edit outward)
-  :solid(solid) = audit.examine(shapes.scrambled(outward, edit rng)) else panic("expected a solid")
+  solid = solid_of(shapes.scrambled(outward, edit rng))
 
   for i, triangle in outward { expect faces_same_way(solid.triangles[i], triangle) }
   expect solid.mass.six_volume == Integer.from_int(6 * filled.size)
@@ -133,7 +134,7 @@ test "a speck in a sound model is a cavity just if it's in one of the model's cu
   shear = rng.between(-1, 1)
   model =
     shapes.scrambled((specks + grown).map(t => with_corners(t, p => sheared(p, shear))), edit rng)
-  :solid(solid) = audit.examine(model) else panic("expected a solid")
+  solid = solid_of(model)
   expect solid.shells[..are_cavities.size].map(shell => shell.place.is_cavity) == are_cavities
   expect solid.mass.six_volume == Integer.from_int(
     6000 * filled.size + are_cavities.sum(is_cavity => if is_cavity { -1 } else { 1 })
@@ -151,7 +152,7 @@ test "linked rings are both bodies, though each passes through the other" {
   var rng = random.new(each(0..10))
   var triangles = shapes.scrambled(surface(filled, each(0, 1)), edit rng)
   rng.shuffle(edit triangles)
-  :solid(solid) = audit.examine(triangles) else panic("expected a solid")
+  solid = solid_of(triangles)
   expect solid.shells.map(shell => shell.place.parent) == [none, none]
   expect solid.mass.six_volume == Integer.from_int(6 * 32)
 }
@@ -169,8 +170,7 @@ test "a ribbed rod has the cavities in its ribs, and not the parts between them,
   var rng = random.new(Int(axis))
   var triangles = surface(Set.of(cells.map(cell => cell.with_first(axis))), 0)
   rng.shuffle(edit triangles)
-  :solid(solid) =
-    audit.examine(shapes.scrambled(triangles, edit rng)) else panic("expected a solid")
+  solid = solid_of(shapes.scrambled(triangles, edit rng))
   expect solid.mass.six_volume == Integer.from_int(6 * cells.size)
   expect solid.shells.count(shell => shell.place.is_cavity) == ribs
 }
