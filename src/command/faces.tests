@@ -2,6 +2,13 @@
 import server/scenarios { CommandResult, read_file, run_command, write_file }
 import ./tool { box, with_tool }
 
+// A model with a base, a top and four walls. The base and the top each list four corners, as in
+// "0 0 0, 1 0 0, 1 1 0, 0 1 0", which become vertices 1 to 4 and 5 to 8.
+fn six_sided(base: Str, top: Str, base_face: Str = "1 4 3 2") -> Text {
+  vertices = "{base}, {top}".split(',').map(corner => "v {corner.trim()}\n").join("")
+  vertices + "f {base_face}\nf 5 6 7 8\nf 1 2 6 5\nf 2 3 7 6\nf 3 4 8 7\nf 4 1 5 8\n"
+}
+
 fn lines_of(keyword: Str, model: Str) -> List<Str> {
   model.lines().filter(line => line.starts_with(keyword))
 }
@@ -97,23 +104,7 @@ test "a fault names the one triangle of a face that has it" with scenarios {
 }
 
 test "a face's four corners needn't lie in one plane" with scenarios {
-  input = """
-    v 0 0 0
-    v 6 0 0
-    v 6 6 0
-    v 0 6 0
-    v 0 0 6
-    v 6 0 6
-    v 6 6 7
-    v 0 6 6
-    f 1 4 3 2
-    f 5 6 7 8
-    f 1 2 6 5
-    f 2 3 7 6
-    f 3 4 8 7
-    f 4 1 5 8
-
-    """
+  input = six_sided(base: "0 0 0, 6 0 0, 6 6 0, 0 6 0", top: "0 0 6, 6 0 6, 6 6 7, 0 6 6")
 
   stdout = """
     solid: 12 triangles in 1 shell
@@ -131,23 +122,7 @@ test "a face's four corners needn't lie in one plane" with scenarios {
 }
 
 test "a prism with dented ends is saved as twelve triangles on its eight points" with scenarios {
-  input = """
-    v 0 0 0
-    v 4 2 0
-    v 0 4 0
-    v 1 2 0
-    v 0 0 3
-    v 4 2 3
-    v 0 4 3
-    v 1 2 3
-    f 1 4 3 2
-    f 5 6 7 8
-    f 1 2 6 5
-    f 2 3 7 6
-    f 3 4 8 7
-    f 4 1 5 8
-
-    """
+  input = six_sided(base: "0 0 0, 4 2 0, 0 4 0, 1 2 0", top: "0 0 3, 4 2 3, 0 4 3, 1 2 3")
 
   stdout = """
     solid: 12 triangles in 1 shell
@@ -180,23 +155,11 @@ test "a dented face gives the same volume wherever it starts" with scenarios {
 }
 
 test "a dented face that isn't quite flat is split through its dent" with scenarios {
-  input = """
-    v 0 0 0
-    v 40 20 0
-    v 0 40 0
-    v 10 20 0
-    v 0 0 30
-    v 40 20 30
-    v 0 40 30
-    v 10 20 29
-    f 4 3 2 1
-    f 5 6 7 8
-    f 1 2 6 5
-    f 2 3 7 6
-    f 3 4 8 7
-    f 4 1 5 8
-
-    """
+  input = six_sided(
+    base: "0 0 0, 40 20 0, 0 40 0, 10 20 0",
+    top: "0 0 30, 40 20 30, 0 40 30, 10 20 29",
+    base_face: "4 3 2 1",
+  )
 
   stdout = """
     solid: 12 triangles in 1 shell
@@ -214,23 +177,11 @@ test "a dented face that isn't quite flat is split through its dent" with scenar
 }
 
 test "the slightest dent is found in the largest face" with scenarios {
-  input = """
-    v -4611686018427387904 -4611686018427387904 0
-    v 4611686018427387904 0 0
-    v -4611686018427387904 4611686018427387904 0
-    v -4611686018427387903 0 0
-    v -4611686018427387904 -4611686018427387904 1
-    v 4611686018427387904 0 1
-    v -4611686018427387904 4611686018427387904 1
-    v -4611686018427387903 0 1
-    f 1 4 3 2
-    f 5 6 7 8
-    f 1 2 6 5
-    f 2 3 7 6
-    f 3 4 8 7
-    f 4 1 5 8
-
-    """
+  far = 1 << 62
+  input = six_sided(
+    base: "{-far} {-far} 0, {far} 0 0, {-far} {far} 0, {1 - far} 0 0",
+    top: "{-far} {-far} 1, {far} 0 1, {-far} {far} 1, {1 - far} 0 1",
+  )
 
   stdout = """
     solid: 12 triangles in 1 shell
@@ -248,23 +199,7 @@ test "the slightest dent is found in the largest face" with scenarios {
 }
 
 test "a face may have a corner in line with its neighbors" with scenarios {
-  input = """
-    v 0 0 0
-    v 4 2 0
-    v 0 4 0
-    v 0 2 0
-    v 0 0 3
-    v 4 2 3
-    v 0 4 3
-    v 0 2 3
-    f 1 4 3 2
-    f 5 6 7 8
-    f 1 2 6 5
-    f 2 3 7 6
-    f 3 4 8 7
-    f 4 1 5 8
-
-    """
+  input = six_sided(base: "0 0 0, 4 2 0, 0 4 0, 0 2 0", top: "0 0 3, 4 2 3, 0 4 3, 0 2 3")
 
   stdout = """
     solid: 12 triangles in 1 shell
@@ -325,23 +260,7 @@ test "a face is split from A to C if it crosses itself or bends by a right angle
 }
 
 test "a face is split by its snapped corners" with scenarios {
-  input = """
-    v 0 0 0
-    v 4 2 0
-    v 0 4 0
-    v -0.004 2 0
-    v 0 0 3
-    v 4 2 3
-    v 0 4 3
-    v -0.004 2 3
-    f 1 4 3 2
-    f 5 6 7 8
-    f 1 2 6 5
-    f 2 3 7 6
-    f 3 4 8 7
-    f 4 1 5 8
-
-    """
+  input = six_sided(base: "0 0 0, 4 2 0, 0 4 0, -0.004 2 0", top: "0 0 3, 4 2 3, 0 4 3, -0.004 2 3")
 
   stdout = """
     solid: 12 triangles in 1 shell
@@ -360,23 +279,8 @@ test "a face is split by its snapped corners" with scenarios {
 }
 
 test "on a grid, each triangle of a face moves or is dropped on its own account" with scenarios {
-  input = """
-    v 0 0 0
-    v 1.5 0 0
-    v 1.5 2 0
-    v 0 2 0
-    v 0 0 1
-    v 0.0001 0 1
-    v 0.0001 2 1
-    v 0 2 1
-    f 1 4 3 2
-    f 5 6 7 8
-    f 1 2 6 5
-    f 2 3 7 6
-    f 3 4 8 7
-    f 4 1 5 8
-
-    """
+  input =
+    six_sided(base: "0 0 0, 1.5 0 0, 1.5 2 0, 0 2 0", top: "0 0 1, 0.0001 0 1, 0.0001 2 1, 0 2 1")
 
   stdout = """
     solid: 8 triangles in 1 shell
