@@ -1,5 +1,5 @@
 // How the command ends, and what it says of input that it refuses.
-import server/scenarios { CommandResult, run_command, start_command }
+import server/scenarios { CommandResult, read_file, run_command, start_command }
 import ./tool { broken_report, hollow, hollow_report, refusal, with_tool }
 
 test "a solid exits with 0, from a file or standard input" with scenarios {
@@ -86,10 +86,12 @@ test "a wrong step exits with 2" with scenarios {
   })
 }
 
-test "a model that can't be saved exits with 3" with scenarios {
+test "a model that can't be saved exits with 3, and makes no file" with scenarios {
+  out = each("no/out.obj", "missing/fixed.stl")
   with_tool(() => {
-    stderr = "mesh-audit: the model wasn't saved: \"no/out.obj\": no such file or folder\n"
-    expect run_command("hollow.obj -o no/out.obj") == CommandResult { exit_code: 3, stderr }
+    stderr = "mesh-audit: the model wasn't saved: \"{out}\": no such file or folder\n"
+    expect run_command("hollow.obj -o {out}") == CommandResult { exit_code: 3, stderr }
+    expect read_file(out) is none
   })
 }
 

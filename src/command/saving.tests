@@ -2,7 +2,7 @@
 import server/scenarios {
   CommandResult, check_all_or_nothing, check_concurrent, read_file, run_command, write_file,
 }
-import ./tool { broken_report, hollow_report, refusal, with_tool }
+import ./tool { broken_report, hollow, hollow_report, refusal, with_tool }
 
 test "a saved model is the same solid, with nothing left to turn" with scenarios {
   out = each("out.obj", "out.STL")
@@ -47,6 +47,7 @@ test "nothing is saved for a model with faults" with scenarios {
 test "the input isn't overwritten" with scenarios {
   with_tool(() => {
     expect run_command("hollow.obj -o ./hollow.obj") == refusal("--out names the input file")
+    expect read_file("hollow.obj") == hollow.utf8_lossy()
   })
 }
 
