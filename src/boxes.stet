@@ -46,6 +46,27 @@ pub spec fn Bounds.covers(self, other: Bounds) -> Bool {
     and other.high.z <= @high.z
 }
 
+// Returns the smallest box around all of the items' boxes.
+fn enclosing<T>(items: [T], bounds_of: fn(T) -> Bounds) -> Bounds {
+  require items.size > 0
+
+  claim every item in items { result.covers(bounds_of(item)) }
+
+  var bounds = bounds_of(items[0])
+  for item in items { bounds = bounds.joined(bounds_of(item)) }
+  bounds
+}
+
+pub spec fn is_box_of(bounds: Bounds, triangles: [Triangle]) -> Bool {
+  every t in triangles { bounds.covers(Bounds.of(t)) }
+}
+
+pub fn box_of(triangles: [Triangle]) -> Bounds {
+  claim is_box_of(result, triangles)
+
+  enclosing(triangles, triangle => Bounds.of(triangle))
+}
+
 fn Bounds.extent(self, axis: Axis) -> i128 { i128(@high.along(axis)) - @low.along(axis) }
 
 type End = low | high
@@ -96,7 +117,7 @@ pub fn Tree.new(take entries: List<Entry>) -> Tree {
 
   if entries.size <= max_leaf_size { return :leaf(entries) }
   cut = choose_cut(entries) else return :leaf(entries)
-  bounds = enclosing(entries)
+  bounds = enclosing(entries, entry => entry.bounds)
   (lower, upper) = divide(entries, cut)
   :branch(bounds, Tree.new(lower), Tree.new(upper))
 }
@@ -118,16 +139,6 @@ fn divide(take entries: List<Entry>, cut: Cut) -> (List<Entry>, List<Entry>) {
   (lower, upper)
 }
 
-fn enclosing(entries: [Entry]) -> Bounds {
-  require entries.size > 0
-
-  claim every entry in entries { result.covers(entry.bounds) }
-
-  var bounds = entries[0].bounds
-  for entry in entries { bounds = bounds.joined(entry.bounds) }
-  bounds
-}
-
 // Cuts halfway through the entries' low or high ends, wherever those are most spread out, which
 // leaves some on each side. Returns none if all the boxes are the same.
 //
@@ -138,7 +149,7 @@ fn choose_cut(entries: [Entry]) -> Cut? {
 
   var best: Cut? = none, best_score = 0.0
   for end in End.all {
-    corners = around_corners(entries, end)
+    corners = enclosing(entries, entry => Bounds.at(entry.bounds.corner(end)))
     for axis in Axis.all {
       spread = corners.extent(axis)
       score = F64(spread) / F64(entries.sum(entry => entry.bounds.extent(axis) + 1))
@@ -150,14 +161,6 @@ fn choose_cut(entries: [Entry]) -> Cut? {
   }
 
   best
-}
-
-fn around_corners(entries: [Entry], end: End) -> Bounds {
-  require entries.size > 0
-
-  var bounds = Bounds.at(entries[0].bounds.corner(end))
-  for entry in entries { bounds = bounds.joined(Bounds.at(entry.bounds.corner(end))) }
-  bounds
 }
 
 // Returns the ids of the entries that touch `target`, in no particular order.

@@ -2,10 +2,10 @@
 // themselves. Then a shell is wholly inside another or wholly outside, and any one corner tells.
 import big { Integer }
 import parallel
-import ./boxes { Bounds, Entry, Tree }
+import ./boxes { Bounds, Entry, Tree, box_of, is_box_of }
 import ./geometry { Point, Triangle }
 import ./intersections
-import ./rays { is_box_of, is_inside, is_shown_inside, is_shown_outside }
+import ./rays { is_inside, is_shown_inside, is_shown_outside }
 
 part proofs/nesting
 
@@ -227,13 +227,4 @@ fn surrounds(shells: [Enclosure], outer: Int, inner: Int, tree: Tree) -> Bool {
   claim if result { is_around(shells, outer, inner) } else { is_apart(shells, outer, inner) }
 
   is_inside(shells[inner].triangles[0].a, shells[outer].triangles, tree)
-}
-
-fn box_of(triangles: [Triangle]) -> Bounds {
-  claim is_box_of(result, triangles)
-
-  var bounds = Bounds.of(triangles[0])
-  for triangle in triangles { bounds = bounds.joined(Bounds.of(triangle)) }
-
-  bounds
 }

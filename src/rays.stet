@@ -1,6 +1,6 @@
 // Tells whether a point is inside a closed shell, by counting the triangles that a ray from it
 // crosses. A ray runs toward the positive end of an axis, whichever has least in its way.
-import ./boxes { Bounds, Entry, Tree }
+import ./boxes { Bounds, Entry, Tree, is_box_of }
 import ./geometry {
   Axis, Point, Sign, Triangle, determinant, normal_along, normal_x, point, side, sign_of, turn,
 }
@@ -155,10 +155,6 @@ pub fn sift(points: Tree, triangles: [Triangle], bounds: Bounds, tree: Tree, edi
   }
 
   points.collect(bounds, edit ids)
-}
-
-pub spec fn is_box_of(bounds: Bounds, triangles: [Triangle]) -> Bool {
-  every t in triangles { bounds.covers(Bounds.of(t)) }
 }
 
 // A ray that has little in its way tries fewer boxes than this, even among a million.
