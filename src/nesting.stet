@@ -1,21 +1,23 @@
 // Works out which shells are inside which. They have to be closed, and mustn't meet each other or
 // themselves. Then a shell is wholly inside another or wholly outside, and any one corner tells.
+// The corner that's used is called the shell's probe.
 import big { Integer }
 import parallel
-import ./boxes { Bounds, Entry, Tree, box_of, is_box_of }
+import ./boxes { Bounds, Entry, Tree, box_of }
 import ./geometry { Point, Triangle }
-import ./intersections
-import ./rays { is_inside, is_shown_inside, is_shown_outside }
+import ./rays { Walls, is_shown_inside, is_shown_outside }
 
 part proofs/nesting
 
 // The triangles may face any way. `six_volume` is positive, and ignores what's inside.
 pub data Enclosure { triangles: List<Triangle>, six_volume: Integer }
 
+fn Enclosure.probe(self) -> Point { @triangles[0].a }
+
 // The parent is the smallest shell around this one.
 pub data Place { parent: Int?, is_cavity: Bool }
 
-// A ray shows that the inner shell's first corner is inside the outer shell.
+// A ray shows that the inner shell's probe is inside the outer shell.
 pub spec fn is_around(shells: [Enclosure], outer: Int, inner: Int) -> Bool {
   opaque
 
@@ -104,13 +106,14 @@ fn by_size(shells: [Enclosure]) -> List<Int> {
   order
 }
 
-// Each shell in turn adopts the smaller ones that are inside it and have no parent yet.
+// Each shell in turn adopts the orphans that are inside it. An orphan is a shell that has had its
+// turn, so is no larger, and has no parent yet.
 fn find_parents(shells: [Enclosure], smallest_first: [Int]) -> List<Int?> {
   proved require smallest_first.size == shells.size and is_order(smallest_first)
 
   claim are_adopted(result, shells, smallest_first, shells.size)
 
-  probe_tree = tree_of_probes(shells)
+  probes = tree_of_probes(shells)
   var parents = List<Int?>(), is_orphan = List.filled(shells.size, false)
   parents.grow_to(shells.size, none)
   for done, outer in smallest_first {
@@ -121,7 +124,7 @@ fn find_parents(shells: [Enclosure], smallest_first: [Int]) -> List<Int?> {
 
     spec earlier_parents = parents
     spec earlier_orphans = is_orphan
-    adopted = orphans_inside(shells, outer, probe_tree, is_orphan)
+    adopted = orphans_inside(shells, outer, probes, is_orphan)
     for count, inner in adopted {
       invariant every shell in 0..shells.size {
         if adopted[..count].has(shell) {
@@ -141,23 +144,17 @@ fn find_parents(shells: [Enclosure], smallest_first: [Int]) -> List<Int?> {
   parents
 }
 
-// A shell's probe is its first corner.
+// The tree's ids are positions in `shells`.
 fn tree_of_probes(shells: [Enclosure]) -> Tree {
   claim has_probes(result, shells)
 
-  Tree.new(List.filled_by(shells.size, id => Entry {
-    id,
-    bounds: Bounds.at(shells[id].triangles[0].a),
-  }))
+  Tree.new(List.filled_by(shells.size, id => Entry { id, bounds: Bounds.at(shells[id].probe()) }))
 }
 
-fn orphans_inside(
-  shells: [Enclosure],
-  outer: Int,
-  probe_tree: Tree,
-  is_orphan: [Bool],
-) -> List<Int> {
-  proved require has_probes(probe_tree, shells), is_orphan.size == shells.size
+// Narrows the orphans down by the outer shell's box, then by a ray for each group of probes, and
+// then by a ray for each probe that's left.
+fn orphans_inside(shells: [Enclosure], outer: Int, probes: Tree, is_orphan: [Bool]) -> List<Int> {
+  proved require has_probes(probes, shells), is_orphan.size == shells.size
 
   claim every inner in result {
     is_orphan.get(inner) == true and is_around(shells, outer, inner)
@@ -169,62 +166,55 @@ fn orphans_inside(
 
   triangles = shells[outer].triangles
   bounds = box_of(triangles)
-  nearby = probe_tree.touching_at_most(bounds, max_unsifted)
-  proof if nearby is some(few) { box_has_all_inside(probe_tree, shells, outer, bounds, few) }
-  if nearby is some(few) and not few.any(inner => is_orphan[inner]) { return [] }
-
-  tree = intersections.tree_of(triangles)
-  suspects = nearby else sifted(shells, outer, probe_tree, bounds, tree)
-  those_inside(shells, outer, suspects.filter(inner => is_orphan[inner]), tree)
-}
-
-// If a shell's box has no more probes than this, it's quicker to try each than to sift them.
-const max_unsifted = 64
-
-// The box of a shell that curves around others can hold any number of probes that are outside it.
-fn sifted(
-  shells: [Enclosure],
-  outer: Int,
-  probe_tree: Tree,
-  bounds: Bounds,
-  tree: Tree,
-) -> List<Int> {
-  require 0 <= outer < shells.size
-  proved require has_probes(probe_tree, shells), is_box_of(bounds, shells[outer].triangles)
-  proved require intersections.indexes(tree, shells[outer].triangles)
-
-  claim has_all_inside(result, shells, outer)
-
-  var suspects = List<Int>()
-  rays.sift(probe_tree, shells[outer].triangles, bounds, tree, edit suspects)
-  prove every inner in 0..shells.size { suspects.has(inner) or is_apart(shells, outer, inner) } by {
-    prove probe_tree.holds(probe_entry(shells, inner))
+  proof rays.box_has_inside(triangles, bounds)
+  if not may_hold_orphan(bounds, probes, is_orphan) {
+    proof others_are_apart(shells, outer, probes, is_orphan, [])
+    return []
   }
 
-  suspects
-}
-
-fn those_inside(shells: [Enclosure], outer: Int, candidates: [Int], tree: Tree) -> List<Int> {
-  require 0 <= outer < shells.size
-  proved require intersections.indexes(tree, shells[outer].triangles)
-
-  claim every inner in result { candidates.has(inner) and is_around(shells, outer, inner) }
-  claim every inner in candidates { result.has(inner) or is_apart(shells, outer, inner) }
-
-  answers = parallel.filled_by(candidates.size, k => surrounds(shells, outer, candidates[k], tree))
+  walls = Walls(triangles, bounds)
+  suspects = sift(probes, walls, is_orphan)
+  proof others_are_apart(shells, outer, probes, is_orphan, suspects)
+  answers = parallel.filled_by(suspects.size, k => walls.surround(shells[suspects[k]].probe()))
   var inside = List<Int>()
-  for k, inner in candidates {
+  for k, inner in suspects {
     if answers[k] { inside.push(inner) }
   }
 
   inside
 }
 
-fn surrounds(shells: [Enclosure], outer: Int, inner: Int, tree: Tree) -> Bool {
-  require 0 <= outer < shells.size
-  proved require intersections.indexes(tree, shells[outer].triangles)
+// A box with more probes than this isn't searched for an orphan, since it's quicker to sift them.
+const few_probes = 64
 
-  claim if result { is_around(shells, outer, inner) } else { is_apart(shells, outer, inner) }
+// Most shells have no orphan in their box, and so needn't have their walls built.
+fn may_hold_orphan(bounds: Bounds, probes: Tree, is_orphan: [Bool]) -> Bool {
+  proved require probes.is_sound()
 
-  is_inside(shells[inner].triangles[0].a, shells[outer].triangles, tree)
+  claim result or every entry: Entry {
+    if is_orphan_in(probes, entry, is_orphan) { not entry.bounds.touches(bounds) }
+  }
+
+  nearby = probes.touching_at_most(bounds, few_probes) else return true
+  nearby.any(shell => is_orphan[shell])
+}
+
+// Returns the orphans that may be inside the walls. The box of a shell that curves around others
+// can hold any number of probes that are outside it, so they're ruled out a branch at a time.
+fn sift(probes: Tree, walls: Walls, is_orphan: [Bool]) -> List<Int> {
+  proved require probes.is_sound()
+
+  claim every shell in result { is_orphan.get(shell) == true }
+  claim has_orphans_inside(result, probes, walls.triangles, is_orphan)
+
+  proof rays.box_has_inside(walls.triangles, walls.bounds)
+  if probes is :branch(group, left, right) {
+    match walls.locate(group) {
+      :outside => return []
+      :near_wall => return sift(left, walls, is_orphan) + sift(right, walls, is_orphan)
+      :inside => {}
+    }
+  }
+
+  probes.touching(walls.bounds).filter(shell => is_orphan[shell])
 }

@@ -6,7 +6,7 @@ import ./faults { Fault, are_real }
 import ./geometry { Point }
 import ./mesh { Mesh }
 import ./surface {
-  Labels, along, has_edge, has_no_pinched_corner, in_one_fan, is_around, stand_for_fans,
+  Labels, along, has_edge, has_no_pinched_corner, in_one_fan, is_at_corner, stand_for_fans,
 }
 
 part proofs/pinches

@@ -1,6 +1,6 @@
 // Tells whether a point is inside a closed shell, by counting the triangles that a ray from it
 // crosses. A ray runs toward the positive end of an axis, whichever has least in its way.
-import ./boxes { Bounds, Entry, Tree, is_box_of }
+import ./boxes { Bounds, Tree, is_box_of }
 import ./geometry {
   Axis, Point, Sign, Triangle, determinant, normal_along, normal_x, point, side, sign_of, turn,
 }
@@ -114,47 +114,39 @@ pub proof fn facing_is_ignored(turned: [Triangle], triangles: [Triangle], p: Poi
   }
 }
 
-// A point is inside a shell if a ray from it crosses the shell an odd number of times.
-pub fn is_inside(p: Point, triangles: [Triangle], tree: Tree) -> Bool {
-  proved require indexes(tree, triangles)
+// A closed shell's triangles, in a tree that rays can search.
+pub type Walls { pub readonly triangles: [Triangle], pub readonly bounds: Bounds, tree: Tree }
+  claim is_box_of(@bounds, @triangles) and indexes(@tree, @triangles)
 
-  claim if result { is_shown_inside(p, triangles) } else { is_shown_outside(p, triangles) }
+pub fn Walls.new(triangles: [Triangle], bounds: Bounds) -> Walls {
+  proved require is_box_of(bounds, triangles)
 
-  crosses_oddly(clearest_ray(p, tree), triangles, tree)
+  claim result.triangles == triangles
+
+  Walls { triangles, bounds, tree: intersections.tree_of(triangles) }
 }
 
-// Adds the ids of the points that may be inside a shell, whose box is `bounds`. A group of points
-// that no triangle comes near is all on one side, so one ray can rule it out.
-pub fn sift(points: Tree, triangles: [Triangle], bounds: Bounds, tree: Tree, edit ids: List<Int>) {
-  proved require points.is_sound() and indexes(tree, triangles) and is_box_of(bounds, triangles)
+// A point is inside a shell if a ray from it crosses the shell an odd number of times.
+pub fn Walls.surround(self, p: Point) -> Bool {
+  claim if result { is_shown_inside(p, @triangles) } else { is_shown_outside(p, @triangles) }
 
-  claim every id: Int {
-    if (old ids).has(id) { ids.has(id) }
-  }
+  crosses_oddly(clearest_ray(p, @tree), @triangles, @tree)
+}
 
-  claim every entry: Entry {
-    if points.holds(entry) and entry.bounds == Bounds.at(entry.bounds.low) {
-      ids.has(entry.id) or is_shown_outside(entry.bounds.low, triangles)
+pub type Location = outside | inside | near_wall
+
+// A box that no triangle comes near is all on one side, so one ray tells which.
+pub fn Walls.locate(self, box: Bounds) -> Location {
+  claim if result == :outside {
+    every p: Point {
+      if box.covers(Bounds.at(p)) { is_shown_outside(p, @triangles) }
     }
   }
 
-  prove every p: Point {
-    Bounds.at(p).touches(bounds) or is_shown_outside(p, triangles)
-  } by {
-    box_has_inside(triangles, bounds, p)
-  }
-
-  if points is :branch(group, left, right) and group.touches(bounds) {
-    if tree.touches(group) {
-      sift(left, triangles, bounds, tree, edit ids)
-      sift(right, triangles, bounds, tree, edit ids)
-      return
-    }
-
-    if not crosses_oddly(clearest_ray(group.low, tree), triangles, tree) { return }
-  }
-
-  points.collect(bounds, edit ids)
+  proof box_has_inside(@triangles, @bounds)
+  if not box.touches(@bounds) { return :outside }
+  if @tree.touches(box) { return :near_wall }
+  if crosses_oddly(clearest_ray(box.low, @tree), @triangles, @tree) { :inside } else { :outside }
 }
 
 // A ray that has little in its way tries fewer boxes than this, even among a million.

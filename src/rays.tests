@@ -1,10 +1,10 @@
 import ./shapes
 
 fn expect_all_rays(p: Point, shell: [Triangle], is_within: Bool) {
-  tree = intersections.tree_of(shell)
-  expect is_inside(p, shell, tree) == is_within
+  walls = Walls(shell, boxes.box_of(shell))
+  expect walls.surround(p) == is_within
   for axis in Axis.all {
-    expect crosses_oddly(Ray { start: p, axis }, shell, tree) == is_within
+    expect crosses_oddly(Ray { start: p, axis }, shell, walls.tree) == is_within
   }
 }
 

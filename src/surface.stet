@@ -66,7 +66,7 @@ pub spec fn in_one_fan(triangles: [Triangle], corner: Point, i: Int, j: Int) -> 
   }
 }
 
-pub spec fn is_around(triangles: [Triangle], corner: Point, index: Int) -> Bool {
+pub spec fn is_at_corner(triangles: [Triangle], corner: Point, index: Int) -> Bool {
   triangles.get(index) is some(t) and has_three_corners(t) and is_corner(corner, t)
 }
 
@@ -74,7 +74,7 @@ pub spec fn has_no_pinched_corner(triangles: [Triangle]) -> Bool {
   every p: Point {
     every i in 0..triangles.size {
       every j in 0..triangles.size {
-        if is_around(triangles, p, i) and is_around(triangles, p, j) {
+        if is_at_corner(triangles, p, i) and is_at_corner(triangles, p, j) {
           in_one_fan(triangles, p, i, j)
         }
       }
@@ -86,12 +86,12 @@ pub spec fn has_no_pinched_corner(triangles: [Triangle]) -> Bool {
 pub spec fn stand_for_fans(chosen: [Int], triangles: [Triangle], corner: Point) -> Bool {
   opaque
 
-  (every i in chosen { is_around(triangles, corner, i) })
+  (every i in chosen { is_at_corner(triangles, corner, i) })
     and (every k in 0..chosen.size {
       every j in 0..k { not in_one_fan(triangles, corner, chosen[j], chosen[k]) }
     })
     and every i in 0..triangles.size {
-      if is_around(triangles, corner, i) {
+      if is_at_corner(triangles, corner, i) {
         any j in chosen { in_one_fan(triangles, corner, i, j) }
       }
     }

@@ -29,44 +29,53 @@ spec fn are_adopted(parents: [Int?], shells: [Enclosure], order: [Int], end: Int
   }
 }
 
-spec fn has_probes(tree: Tree, shells: [Enclosure]) -> Bool {
-  tree.is_sound() and (every shell in shells { shell.triangles.size > 0 }) and every entry: Entry {
-    tree.holds(entry)
-      == (shells.get(entry.id) is some(shell)
-        and shell.triangles.first() is some(first)
-        and entry.bounds == Bounds.at(first.a))
+// The tree has each shell's probe, and nothing else.
+spec fn has_probes(probes: Tree, shells: [Enclosure]) -> Bool {
+  probes.is_sound()
+    and (every shell in shells { shell.triangles.size > 0 })
+    and every entry: Entry {
+      probes.holds(entry)
+        == (probe_of(shells, entry.id) is some(probe) and entry.bounds == Bounds.at(probe))
+    }
+}
+
+// The entry is an orphan's probe, and is in the tree.
+spec fn is_orphan_in(probes: Tree, entry: Entry, is_orphan: [Bool]) -> Bool {
+  probes.holds(entry)
+    and is_orphan.get(entry.id) == true
+    and entry.bounds == Bounds.at(entry.bounds.low)
+}
+
+// Each orphan in the tree is a suspect, unless it's shown to be outside the triangles.
+spec fn has_orphans_inside(
+  suspects: [Int],
+  probes: Tree,
+  triangles: [Triangle],
+  is_orphan: [Bool],
+) -> Bool {
+  every entry: Entry {
+    if is_orphan_in(probes, entry, is_orphan) {
+      suspects.has(entry.id) or is_shown_outside(entry.bounds.low, triangles)
+    }
   }
 }
 
-spec fn probe_entry(shells: [Enclosure], shell: Int) -> Entry {
-  require 0 <= shell < shells.size and shells[shell].triangles.size > 0
-
-  Entry { id: shell, bounds: Bounds.at(shells[shell].triangles[0].a) }
-}
-
-spec fn has_all_inside(suspects: [Int], shells: [Enclosure], outer: Int) -> Bool {
-  every inner in 0..shells.size { suspects.has(inner) or is_apart(shells, outer, inner) }
-}
-
-proof fn box_has_all_inside(
-  tree: Tree,
+proof fn others_are_apart(
   shells: [Enclosure],
   outer: Int,
-  bounds: Bounds,
-  found: [Int],
+  probes: Tree,
+  is_orphan: [Bool],
+  suspects: [Int],
 ) {
-  require has_probes(tree, shells),
-    0 <= outer < shells.size,
-    is_box_of(bounds, shells[outer].triangles)
-  require every entry: Entry {
-    if tree.holds(entry) and entry.bounds.touches(bounds) { found.has(entry.id) }
-  }
+  require has_probes(probes, shells), is_orphan.size == shells.size, 0 <= outer < shells.size
+  require has_orphans_inside(suspects, probes, shells[outer].triangles, is_orphan)
 
-  claim has_all_inside(found, shells, outer)
-
-  prove every inner in 0..shells.size { found.has(inner) or is_apart(shells, outer, inner) } by {
-    prove tree.holds(probe_entry(shells, inner))
-    rays.box_has_inside(shells[outer].triangles, bounds, shells[inner].triangles[0].a)
+  claim every inner in 0..shells.size {
+    if is_orphan[inner] { suspects.has(inner) or is_apart(shells, outer, inner) }
+  } by {
+    if probe_of(shells, inner) is some(probe) {
+      prove probes.holds(Entry { id: inner, bounds: Bounds.at(probe) })
+    }
   }
 }
 

@@ -199,7 +199,7 @@ proof fn single_fans_are_unpinched(mesh: Mesh, firsts: [List<Int>]) {
   prove every p: Point {
     every i in 0..mesh.triangles.size {
       every j in 0..mesh.triangles.size {
-        if is_around(mesh.triangles, p, i) and is_around(mesh.triangles, p, j) {
+        if is_at_corner(mesh.triangles, p, i) and is_at_corner(mesh.triangles, p, j) {
           in_one_fan(mesh.triangles, p, i, j)
         }
       }

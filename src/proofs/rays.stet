@@ -135,13 +135,15 @@ proof fn flip_keeps_crossing_along_x(start: Point, t: Triangle) {
 }
 
 // A point that's beyond the box on one axis has a ray along another that misses everything.
-pub proof fn box_has_inside(triangles: [Triangle], bounds: Bounds, p: Point) {
+pub proof fn box_has_inside(triangles: [Triangle], bounds: Bounds) {
   require is_box_of(bounds, triangles)
 
-  claim Bounds.at(p).touches(bounds) or is_shown_outside(p, triangles)
-
-  if not Bounds.at(p).touches(bounds) {
-    ray = Ray { start: p, axis: if bounds.low.x <= p.x <= bounds.high.x { :x } else { :y } }
-    prove every t in triangles { not crosses(ray, t) } by { crossed_box_is_on_ray(ray, t) }
+  claim every p: Point {
+    Bounds.at(p).touches(bounds) or is_shown_outside(p, triangles)
+  } by {
+    if not Bounds.at(p).touches(bounds) {
+      ray = Ray { start: p, axis: if bounds.low.x <= p.x <= bounds.high.x { :x } else { :y } }
+      prove every t in triangles { not crosses(ray, t) } by { crossed_box_is_on_ray(ray, t) }
+    }
   }
 }
