@@ -98,6 +98,10 @@ pub spec fn Tree.entries(self) -> [Entry] {
 }
 
 pub spec fn ids_touching(entries: [Entry], target: Bounds) -> [Int] {
+  claim every entry in entries {
+    if entry.bounds.touches(target) { result.has(entry.id) }
+  }
+
   entries.filter(entry => entry.bounds.touches(target)).map(entry => entry.id)
 }
 
@@ -165,12 +169,6 @@ fn choose_cut(entries: [Entry]) -> Cut? {
 
 // Returns the ids of the entries that touch `target`, in no particular order.
 pub fn Tree.touching(self, target: Bounds) -> List<Int> {
-  claim if @is_sound() {
-    every entry: Entry {
-      if @holds(entry) and entry.bounds.touches(target) { result.has(entry.id) }
-    }
-  }
-
   claim if @is_sound() { result == ids_touching(@entries(), target) }
 
   var ids = List<Int>()
@@ -178,34 +176,35 @@ pub fn Tree.touching(self, target: Bounds) -> List<Int> {
   ids
 }
 
-// The same, but gives up as soon as it finds more than `limit` of them.
-pub fn Tree.touching_at_most(self, target: Bounds, limit: Int) -> List<Int>? {
-  claim if @is_sound() and result is some(found) {
-    every entry: Entry {
-      if @holds(entry) and entry.bounds.touches(target) { found.has(entry.id) }
-    }
-  }
-
-  var ids = List<Int>()
-  @collect(target, edit ids, limit)
-  if ids.size <= limit { ids } else { none }
-}
-
-pub fn Tree.touches(self, target: Bounds) -> Bool {
-  claim if @is_sound() and not result {
-    every entry: Entry {
-      if @holds(entry) { not entry.bounds.touches(target) }
-    }
-  }
+fn Tree.collect(self, target: Bounds, edit ids: List<Int>) {
+  claim if @is_sound() { ids == old ids + ids_touching(@entries(), target) }
 
   match self {
-    :leaf(entries) => entries.any(entry => entry.bounds.touches(target))
-    :branch(bounds, left, right) =>
-      bounds.touches(target) and (left.touches(target) or right.touches(target))
+    :leaf(entries) => for entry in entries {
+      if entry.bounds.touches(target) { ids.push(entry.id) }
+    }
+    :branch(bounds, left, right) => if bounds.touches(target) {
+      left.collect(target, edit ids)
+      right.collect(target, edit ids)
+    }
   }
 }
 
-// How many boxes a search for `target` tries. It stops counting soon after the limit.
+// How many ids `touching` would return, but no more than `limit`, where the search stops.
+pub fn Tree.count_touching(self, target: Bounds, limit: Size) -> Size {
+  claim if @is_sound() { result == min(ids_touching(@entries(), target).size, limit) }
+
+  match self {
+    :leaf(entries) => min(entries.count(entry => entry.bounds.touches(target)), limit)
+    :branch(bounds, left, right) => {
+      if limit == 0 or not bounds.touches(target) { return 0 }
+      count = left.count_touching(target, limit)
+      count + right.count_touching(target, limit - count)
+    }
+  }
+}
+
+// How many boxes `touching` would try, which is its cost. It stops counting soon after `limit`.
 pub fn Tree.boxes_tried(self, target: Bounds, limit: Int) -> Int {
   match self {
     :leaf(entries) => entries.size
@@ -213,32 +212,6 @@ pub fn Tree.boxes_tried(self, target: Bounds, limit: Int) -> Int {
       if limit <= 0 or not bounds.touches(target) { return 1 }
       tried = 1 + left.boxes_tried(target, limit - 1)
       tried + right.boxes_tried(target, limit - tried)
-    }
-  }
-}
-
-// Adds what it finds to `ids`, and stops once there are more than `limit` there.
-pub fn Tree.collect(self, target: Bounds, edit ids: List<Int>, limit: Int = Int.max_value()) {
-  claim ids.size >= old ids.size
-  claim every id: Int {
-    if (old ids).has(id) { ids.has(id) }
-  }
-
-  claim if @is_sound() and ids.size <= limit {
-    every entry: Entry {
-      if @holds(entry) and entry.bounds.touches(target) { ids.has(entry.id) }
-    }
-  }
-
-  claim if @is_sound() and ids.size <= limit { ids == old ids + ids_touching(@entries(), target) }
-
-  match self {
-    :leaf(entries) => for entry in entries {
-      if entry.bounds.touches(target) { ids.push(entry.id) }
-    }
-    :branch(bounds, left, right) => if bounds.touches(target) and ids.size <= limit {
-      left.collect(target, edit ids, limit)
-      right.collect(target, edit ids, limit)
     }
   }
 }

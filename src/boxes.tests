@@ -18,9 +18,9 @@ test "finds each box that touches the target, once" (seed: Int, count: u8) {
   expected = entries.filter(entry => have_common_point(entry.bounds, target)).map(entry => entry.id)
   tree = Tree.new(entries)
   expect tree.touching(target).sorted() == expected
-  expect tree.touches(target) == (expected.size > 0)
-  expect tree.touching_at_most(target, expected.size)?.sorted() == expected
-  expect tree.touching_at_most(target, expected.size - 1) is none
+  for limit in 0..=expected.size + 1 {
+    expect tree.count_touching(target, limit) == min(expected.size, limit)
+  }
 }
 
 test "copes with many copies of the largest box" {

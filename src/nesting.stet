@@ -195,8 +195,8 @@ fn may_hold_orphan(bounds: Bounds, probes: Tree, is_orphan: [Bool]) -> Bool {
     if is_orphan_in(probes, entry, is_orphan) { not entry.bounds.touches(bounds) }
   }
 
-  nearby = probes.touching_at_most(bounds, few_probes) else return true
-  nearby.any(shell => is_orphan[shell])
+  probes.count_touching(bounds, limit: few_probes + 1) > few_probes
+    or probes.touching(bounds).any(shell => is_orphan[shell])
 }
 
 // Returns the orphans that may be inside the walls. The box of a shell that curves around others

@@ -145,7 +145,7 @@ pub fn Walls.locate(self, box: Bounds) -> Location {
 
   proof box_has_inside(@triangles, @bounds)
   if not box.touches(@bounds) { return :outside }
-  if @tree.touches(box) { return :near_wall }
+  if @tree.count_touching(box, limit: 1) > 0 { return :near_wall }
   if crosses_oddly(clearest_ray(box.low, @tree), @triangles, @tree) { :inside } else { :outside }
 }
 
