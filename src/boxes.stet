@@ -151,12 +151,13 @@ fn divide(take entries: List<Entry>, cut: Cut) -> (List<Entry>, List<Entry>) {
 fn choose_cut(entries: [Entry]) -> Cut? {
   require entries.size > 0
 
+  lengths = Axis.all.map(axis => F64(entries.sum(entry => entry.bounds.extent(axis) + 1)))
   var best: Cut? = none, best_score = 0.0
   for end in End.all {
     corners = enclosing(entries, entry => Bounds.at(entry.bounds.corner(end)))
-    for axis in Axis.all {
+    for i, axis in Axis.all {
       spread = corners.extent(axis)
-      score = F64(spread) / F64(entries.sum(entry => entry.bounds.extent(axis) + 1))
+      score = F64(spread) / lengths[i]
       if score > best_score {
         best = Cut { end, axis, at: corners.low.along(axis) + Int(spread / 2) }
         best_score = score
