@@ -74,8 +74,8 @@ test "a flaw in text STL is reported with its place" {
   (from, to, place, flaw) = each(
     ("vertex 0 1 0", "vertex 0 1.5 0", "line 6", Flaw.not_whole),
     ("vertex 0 1 0", "vertex 0 1 0 0", "line 6", Flaw.bad_vertex),
-    ("vertex 0 1 0", "", "line 7", Flaw.not_triangle),
-    ("endloop", "vertex 1 1 1\nendloop", "line 8", Flaw.not_triangle),
+    ("vertex 0 1 0", "", "line 7", Flaw.bad_stl_facet),
+    ("endloop", "vertex 1 1 1\nendloop", "line 8", Flaw.bad_stl_facet),
     ("endfacet", "", "line 9", Flaw.out_of_order),
     ("endsolid part 7", "", "end of input", Flaw.no_endsolid),
   )

@@ -5,7 +5,7 @@ import ./grid { Grid, spell_point }
 import ./mesh
 import ./outlines { Outline }
 import ./reading { Flaw, Parsed, Vertex }
-import ./splitting { started_at_split }
+import ./splitting { Quad, is_split_into }
 
 // These don't describe any surface. Anything else that isn't understood is refused, since skipping
 // it could leave out part of the model.
@@ -32,7 +32,6 @@ fn parse_vertex(words: [[u8]], grid: Grid?) -> Vertex {
   reading.vertex(words.first_items(3), grid)
 }
 
-// The face A B C D is the triangles A B C and then A C D, or else B C D and then B D A.
 fn add_face(edit parsed: Parsed, words: [[u8]], vertices: [Vertex]) {
   claim succeeds
     == (3 <= words.size <= 4 and every word in words { named(word, vertices) is not none })
@@ -50,13 +49,7 @@ fn add_face(edit parsed: Parsed, words: [[u8]], vertices: [Vertex]) {
 
   claim if succeeds and words.size == 4 {
     outline_of(words, vertices) is some(face)
-      and started_at_split(face)
-        .is_cut_into(parsed.triangles[earlier.size], parsed.triangles[earlier.size + 1])
-  }
-
-  // A flat face is covered exactly, wherever it starts.
-  claim if succeeds and outline_of(words, vertices) is some(face) and face.is_flat_and_simple() {
-    face.is_covered_by(parsed.triangles[earlier.size], parsed.triangles[earlier.size + 1])
+      and is_split_into(face, parsed.triangles[earlier.size], parsed.triangles[earlier.size + 1])
   }
 
   // It adds no point of its own.
@@ -68,24 +61,13 @@ fn add_face(edit parsed: Parsed, words: [[u8]], vertices: [Vertex]) {
     }
   }
 
-  if words.size is not 3 | 4 { fail Flaw.bad_face }
+  if words.size is not 3 | 4 { fail Flaw.bad_obj_face }
 
-  a = corner(words[0], vertices)
-  b = corner(words[1], vertices)
-  c = corner(words[2], vertices)
+  (a, b, c) = (corner(words[0], vertices), corner(words[1], vertices), corner(words[2], vertices))
   if words.size == 3 {
     parsed.add_triangle(a, b, c)
-    return
-  }
-
-  d = corner(words[3], vertices)
-  proof splitting.split_covers_flat_face(Outline { a: a.point, b: b.point, c: c.point, d: d.point })
-  if splitting.splits_from_b(a.point, b.point, c.point, d.point) {
-    parsed.add_triangle(b, c, d)
-    parsed.add_triangle(b, d, a)
   } else {
-    parsed.add_triangle(a, b, c)
-    parsed.add_triangle(a, c, d)
+    splitting.add_halves(edit parsed, Quad { a, b, c, d: corner(words[3], vertices) })
   }
 }
 

@@ -33,9 +33,9 @@ test "a flaw is reported with its line" {
     ("v 0.5 0 0", Flaw.not_whole),
     ("v 1 2", Flaw.bad_vertex),
     ("v 1 2 3 v 4 5 6", Flaw.bad_vertex),
-    ("f", Flaw.bad_face),
-    ("f 1 2", Flaw.bad_face),
-    ("f 1 2 3 1 2", Flaw.bad_face),
+    ("f", Flaw.bad_obj_face),
+    ("f 1 2", Flaw.bad_obj_face),
+    ("f 1 2 3 1 2", Flaw.bad_obj_face),
     ("f 1 2 3 4", Flaw.unknown_vertex),
     ("f 1 2 3 0", Flaw.unknown_vertex),
     ("f 1 2 3 \\\n1", Flaw.unknown_vertex),
@@ -54,7 +54,7 @@ test "no kind of line ending lets a skipped line hide the next" {
   expect parse("{three_vertices}{skipped}{ending}f 1 2 3{ending}").triangles == [triangle]
   expect parse("{three_vertices}{skipped}{ending}{ending}f 1 2{ending}") fails Unreadable {
     place: "line 6",
-    flaw: :bad_face,
+    flaw: :bad_obj_face,
   }
 }
 

@@ -9,8 +9,8 @@ pub table Flaw   | message: Str {
   not_whole      | "a coordinate has to be a whole number that fits in 64 bits; use --grid STEP to round it"
   beyond_grid    | "a coordinate has to be a finite number whose count of grid steps fits in 64 bits"
   bad_vertex     | "a vertex has to have three coordinates"
-  bad_face       | "a face has to have three or four corners"
-  not_triangle   | "a face has to have exactly three corners"
+  bad_obj_face   | "a face has to have three or four corners"
+  bad_stl_facet  | "a face has to have exactly three corners"
   unknown_vertex | "a corner has to be the number of an earlier vertex"
   not_obj        | "this isn't a line of an OBJ model made of triangles"
   out_of_order   | "this line doesn't belong here in an STL model"

@@ -21,7 +21,7 @@ pub fn parse_text(bytes: [u8], grid: Grid?) -> Parsed {
       (:facet, ["outer", "loop"]) => stage = :in_loop
       (:in_loop, ["vertex", ..]) => corners.push(reading.vertex(words[1..], grid))
       (:in_loop, ["endloop"]) => {
-        [a, b, c] = corners[..] else fail Flaw.not_triangle
+        [a, b, c] = corners[..] else fail Flaw.bad_stl_facet
         parsed.add_triangle(a, b, c)
         corners.clear()
         stage = :end_of_loop
