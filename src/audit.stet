@@ -162,56 +162,17 @@ fn face_outward(triangles: [Triangle], members: [List<Member>], plan: ProofOnly<
 
   claim only_flips(result.triangles, triangles) and result.shell_of == plan.shell_of
 
-  spec agreed = turned_by(triangles, plan.is_reversed)
-  var enclosures = List<Enclosure>(), is_inside_out = List<Bool>()
-  for done, shell in members {
-    invariant enclosures.size == done and is_inside_out.size == done
-    invariant every i in 0..done {
-      encloses(enclosures[i], is_inside_out[i], shell_triangles(agreed, plan.shell_of, i))
-    }
-
-    faces = agreeing(triangles, shell, plan, proof_only(done))
-    six_volume = mass.measure(faces).six_volume
-    is_inside_out.push(six_volume.sign() < 0)
-    enclosures.push(Enclosure { triangles: faces, six_volume: six_volume.abs() })
-  }
-
+  (enclosures, is_inside_out) = measure_shells(triangles, members, plan)
   places = nesting.arrange(enclosures)
-  reverses = List.filled_by(members.size, i => is_inside_out[i] != places[i].is_cavity)
-  summaries = List.filled_by(members.size, i => Shell {
-    first_triangle: members[i][0].index,
-    triangle_count: members[i].size,
-    six_volume: enclosures[i].six_volume,
-    place: places[i],
-  })
+  summaries = summarize(members, enclosures, places)
 
+  reverses = List.filled_by(members.size, i => is_inside_out[i] != places[i].is_cavity)
   flips = choose_flips(triangles.size, members, plan, reverses)
   turned = List.filled_by(triangles.size, i => triangles[i].flipped_if(flips[i]))
   proof {
     prove turned == turned_by(triangles, flips)
-    flips_keep_closed(turned, triangles)
-    prove every p: Point {
-      every q: Point { is_run_both_ways(turned, p, q) }
-    } by {
-      plan_makes_agree(triangles, flips, plan, reverses, p, q)
-    }
-
-    prove every i, shell in summaries {
-      shell_volume(turned, plan.shell_of, i) == shell.signed_volume()
-    } by {
-      plan_faces_shell_out(triangles, flips, plan, reverses, i)
-    }
-
-    prove every i in 0..members.size {
-      only_flips(
-        shell_triangles(turned, plan.shell_of, i),
-        shell_triangles(agreed, plan.shell_of, i),
-      )
-    } by {
-      shell_only_flips(turned, agreed, plan.shell_of, i)
-    }
-
-    prove summaries.map(shell => shell.place) == places
+    plan_makes_consistent(triangles, flips, plan, reverses)
+    plan_faces_shells_out(triangles, flips, plan, reverses, enclosures, is_inside_out, summaries)
     cavities_are_subtracted(turned, plan.shell_of, summaries)
   }
 
@@ -227,14 +188,27 @@ fn face_outward(triangles: [Triangle], members: [List<Member>], plan: ProofOnly<
   }
 }
 
-// That a surface without faults encloses some space, and that a body is larger than its cavities,
-// is topology that isn't proved here. If either failed, no volume would be better than a wrong one.
-fn check_volumes(total: Mass, summaries: [Shell]) {
-  claim total.six_volume.value() > 0 and every shell in summaries { shell.six_volume.value() > 0 }
+// Returns what each shell encloses, and whether its first triangle faces into that.
+fn measure_shells(
+  triangles: [Triangle],
+  members: [List<Member>],
+  plan: ProofOnly<Plan>,
+) -> (List<Enclosure>, List<Bool>) {
+  proved require plan.shell_of.size == triangles.size and shells.lists_members(members, plan)
 
-  if total.six_volume.sign() <= 0 or summaries.any(shell => shell.six_volume.sign() <= 0) {
-    panic("a model without faults has a positive volume, and so has each of its shells")
+  claim result.0.size == members.size and are_measured(result.0, result.1, triangles, plan)
+
+  var enclosures = List<Enclosure>(), is_inside_out = List<Bool>()
+  for done, shell in members {
+    invariant enclosures.size == done and are_measured(enclosures, is_inside_out, triangles, plan)
+
+    faces = agreeing(triangles, shell, plan, proof_only(done))
+    six_volume = mass.measure(faces).six_volume
+    is_inside_out.push(six_volume.sign() < 0)
+    enclosures.push(Enclosure { triangles: faces, six_volume: six_volume.abs() })
   }
+
+  (enclosures, is_inside_out)
 }
 
 // Returns a shell's triangles, all facing as its first one does.
@@ -249,6 +223,19 @@ fn agreeing(
   claim result == shell_triangles(turned_by(triangles, plan.is_reversed), plan.shell_of, shell)
 
   members.map(member => triangles[member.index].flipped_if(member.is_reversed))
+}
+
+fn summarize(members: [List<Member>], enclosures: [Enclosure], places: [Place]) -> List<Shell> {
+  proved require places.size == members.size
+
+  claim result.map(shell => shell.place) == places
+
+  List.filled_by(members.size, i => Shell {
+    first_triangle: members[i][0].index,
+    triangle_count: members[i].size,
+    six_volume: enclosures[i].six_volume,
+    place: places[i],
+  })
 }
 
 // Says which triangles to turn over, given the shells that have to be reversed as a whole.
@@ -277,4 +264,14 @@ fn choose_flips(
   }
 
   flips
+}
+
+// That a surface without faults encloses some space, and that a body is larger than its cavities,
+// is topology that isn't proved here. If either failed, no volume would be better than a wrong one.
+fn check_volumes(total: Mass, summaries: [Shell]) {
+  claim total.six_volume.value() > 0 and every shell in summaries { shell.six_volume.value() > 0 }
+
+  if total.six_volume.sign() <= 0 or summaries.any(shell => shell.six_volume.sign() <= 0) {
+    panic("a model without faults has a positive volume, and so has each of its shells")
+  }
 }

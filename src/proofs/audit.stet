@@ -79,6 +79,21 @@ proof fn plan_makes_agree(
   }
 }
 
+proof fn plan_makes_consistent(triangles: [Triangle], flips: [Bool], plan: Plan, reverses: [Bool]) {
+  require is_closed(triangles), mends_shells(plan.is_reversed, plan.shell_of, triangles)
+  require follows_plan(flips, plan, reverses)
+
+  spec turned = turned_by(triangles, flips)
+  claim is_closed(turned) and faces_consistently(turned)
+
+  flips_keep_closed(turned, triangles)
+  prove every p: Point {
+    every q: Point { is_run_both_ways(turned, p, q) }
+  } by {
+    plan_makes_agree(triangles, flips, plan, reverses, p, q)
+  }
+}
+
 proof fn flip_negates_cone(t: Triangle) { claim cone(t.flipped()) == -cone(t) }
 
 proof fn reversal_negates(
@@ -158,7 +173,20 @@ spec fn encloses(enclosure: Enclosure, is_inside_out: Bool, agreed: [Triangle]) 
     and is_inside_out == (six_volume_of(agreed) < 0)
 }
 
-proof fn plan_faces_shell_out(
+// The lists are right for as many of the shells as they have.
+spec fn are_measured(
+  enclosures: [Enclosure],
+  is_inside_out: [Bool],
+  triangles: [Triangle],
+  plan: Plan,
+) -> Bool {
+  agreed = turned_by(triangles, plan.is_reversed)
+  is_inside_out.size == enclosures.size and every i in 0..enclosures.size {
+    encloses(enclosures[i], is_inside_out[i], shell_triangles(agreed, plan.shell_of, i))
+  }
+}
+
+proof fn plan_reverses_volume(
   triangles: [Triangle],
   flips: [Bool],
   plan: Plan,
@@ -189,4 +217,39 @@ proof fn shell_only_flips(turned: [Triangle], triangles: [Triangle], shell_of: [
     shell_triangles(turned, shell_of, shell),
     shell_triangles(triangles, shell_of, shell),
   )
+}
+
+// A shell is reversed if it's a body that's inside out, or a cavity that isn't.
+proof fn plan_faces_shells_out(
+  triangles: [Triangle],
+  flips: [Bool],
+  plan: Plan,
+  reverses: [Bool],
+  enclosures: [Enclosure],
+  is_inside_out: [Bool],
+  summaries: [Shell],
+) {
+  require follows_plan(flips, plan, reverses), flips.size == triangles.size
+  require are_measured(enclosures, is_inside_out, triangles, plan)
+  require enclosures.size == summaries.size, reverses.size == summaries.size
+  require every i, shell in summaries {
+    shell.six_volume.value() == enclosures[i].six_volume.value()
+      and reverses[i] == (is_inside_out[i] != shell.place.is_cavity)
+  }
+
+  spec turned = turned_by(triangles, flips)
+  claim every i, shell in summaries {
+    shell_volume(turned, plan.shell_of, i) == shell.signed_volume()
+  } by {
+    plan_reverses_volume(triangles, flips, plan, reverses, i)
+  }
+
+  claim stand_for_shells(enclosures, summaries, plan.shell_of, turned)
+
+  agreed = turned_by(triangles, plan.is_reversed)
+  prove every i in 0..summaries.size {
+    only_flips(shell_triangles(turned, plan.shell_of, i), shell_triangles(agreed, plan.shell_of, i))
+  } by {
+    shell_only_flips(turned, agreed, plan.shell_of, i)
+  }
 }
