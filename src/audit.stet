@@ -36,8 +36,7 @@ pub type Solid {
   // A body's triangles have a positive signed volume, so they face out, and a cavity's face in.
   claim describe_shells(@shells, @shell_of, @triangles)
   claim @mass.six_volume.value() == bodies_less_cavities(@shells)
-  // A shell is a cavity just if the smallest shell around it is a body. A ray tells what's around
-  // it.
+  // A shell is a cavity just if the smallest shell around it is a body, as rays show.
   claim stand_for_shells(@enclosures, @shells, @shell_of, @triangles)
   claim nesting.are_places_of(@shells.map(shell => shell.place), @enclosures)
   // Every volume is positive. This one holds because it's checked, by `check_volumes`.

@@ -1,5 +1,4 @@
-// A bounding volume hierarchy, which finds the boxes that touch a given box without trying them
-// all.
+// A bounding volume hierarchy, which finds the boxes that touch a given one without trying each.
 import ./geometry { Axis, Point, Triangle, point }
 
 // A box whose sides are parallel to the axes. It includes its border.
@@ -147,7 +146,8 @@ fn divide(take entries: List<Entry>, cut: Cut) -> (List<Entry>, List<Entry>) {
 // leaves some on each side. Returns none if all the boxes are the same.
 //
 // The spread is measured against the boxes' own length. Otherwise long boxes would be divided along
-// their length, where both halves overlap, and every search would have to try both.
+// their length, where both halves overlap, and every search would have to try both. The scores are
+// floats, but rounding them can only change how fast a search is, and not what it finds.
 fn choose_cut(entries: [Entry]) -> Cut? {
   require entries.size > 0
 

@@ -10,8 +10,7 @@ import ./overlap {
 
 part proofs/borders, proofs/contact, proofs/folds, proofs/planes, proofs/segments, proofs/weights
 
-// Returns true if the triangles have a point in common, other than the corners or the edge that
-// they share.
+// Whether the triangles have a point in common, other than the corners or the edge that they share.
 pub fn intersect(first: Triangle, second: Triangle) -> Bool {
   require first.has_area() and second.has_area()
 

@@ -1,5 +1,4 @@
-// Checks that the triangles read from a flat face cover just the points that are inside its
-// outline.
+// Checks that the triangles read from a flat face cover just the points inside its outline.
 import random
 import ./geometry { Point, point }
 import ./obj

@@ -1,5 +1,5 @@
-// Points and triangles with whole-number corners, and the two exact tests that every geometric
-// decision comes down to: the side of a plane that a point is on, and the way that a path turns.
+// Points and triangles with whole-number corners, and the two exact tests that intersections and
+// rays come down to: the side of a plane that a point is on, and the way that a path turns.
 import big { Integer }
 import ./wide
 
@@ -137,8 +137,7 @@ fn Point.is_near(self, other: Point) -> Bool {
   are_near(@x, other.x) and are_near(@y, other.y) and are_near(@z, other.z)
 }
 
-// Returns 1 if d is in front of the plane through a, b and c, -1 if it's behind, and 0 if it's on
-// it.
+// Returns 1 if d is in front of the plane through a, b and c, -1 if it's behind, and otherwise 0.
 pub fn side(a: Point, b: Point, c: Point, d: Point) -> Sign {
   claim result == sign_of(determinant(a, b, c, d))
 

@@ -19,8 +19,7 @@ pub spec fn Outline.is_cut_into(self, s: Triangle, t: Triangle) -> Bool {
   s == Triangle { a: @a, b: @b, c: @c } and t == Triangle { a: @a, b: @c, c: @d }
 }
 
-// The triangles have area, and share a diagonal and nothing else. Their other edges are the
-// outline.
+// The triangles have area, and share only a diagonal. Their other edges are the outline.
 pub spec fn Outline.is_covered_by(self, s: Triangle, t: Triangle) -> Bool {
   (@is_cut_into(s, t) or @started_at_b().is_cut_into(s, t))
     and s.spans_plane()

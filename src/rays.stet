@@ -1,5 +1,5 @@
 // Tells whether a point is inside a closed shell, by counting the triangles that a ray from it
-// crosses. A ray runs toward the positive end of an axis, whichever has least in its way.
+// crosses. A ray runs toward the positive end of an axis, choosing one with little in its way.
 import ./boxes { Bounds, Tree, is_box_of }
 import ./geometry {
   Axis, Point, Sign, Triangle, determinant, normal_along, normal_x, point, side, sign_of, turn,

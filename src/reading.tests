@@ -16,8 +16,7 @@ test "anything else is refused" {
 
 type Places = Int where 0 <= it <= 40
 
-// Writes the digits with the decimal point moved left by `places`, and an exponent that undoes
-// that.
+// Writes the digits with the point moved left by `places`, and an exponent that moves it back.
 fn respelled(n: Int, places: Places, more_digits: Str) -> Text {
   digits = "{n}".trim_prefix("-").pad_start(places + 1, '0')
   cut = digits.size - places

@@ -56,7 +56,7 @@ pub fn write_text<E>(triangles: [Triangle], grid: Grid?, comments: [Text], add: 
   add("endsolid\n")
 }
 
-// This is the program's only inexact arithmetic. The format asks for it, and nothing depends on it.
+// The format asks for a normal of length one, so this is rounded. No answer depends on it.
 fn unit_normal_text(triangle: Triangle) -> Text {
   normal = triangle.normal()
   parts =

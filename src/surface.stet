@@ -5,8 +5,7 @@ import ./overlap { is_corner }
 
 pub spec fn has_three_corners(t: Triangle) -> Bool { t.a != t.b and t.b != t.c and t.c != t.a }
 
-// A triangle with a repeated corner has no edges. Otherwise it would make its neighbors look
-// pinched.
+// A triangle with a repeated corner has no edges, or it would make its neighbors look pinched.
 pub spec fn has_edge(t: Triangle, p: Point, q: Point) -> Bool {
   has_three_corners(t) and p != q and is_corner(p, t) and is_corner(q, t)
 }

@@ -52,8 +52,7 @@ proof fn tips_agree(s: Triangle, t: Triangle, m: Meeting, axis: Axis) {
   prove m.u.c * normal_along(s.a, s.b, s.c, axis) == m.v.c * normal_along(s.a, s.b, t.c, axis)
 }
 
-// The other tip has weights on s. Those on the shared corners can be moved to t if they're
-// negative.
+// The other tip has weights on s. Negative ones on the shared corners can be moved to t.
 proof fn fold_meets(s: Triangle, t: Triangle, axis: Axis) {
   require are_hinged(s, t), not is_corner(s.c, t)
 

@@ -54,8 +54,7 @@ proof fn digits_are_bounded(digits: [u8]) {
   if digits.size > 0 { digits_are_bounded(digits[..digits.size - 1]) }
 }
 
-// Dividing by a power of ten leaves the first digits as the quotient, and the rest as the
-// remainder.
+// Dividing by a power of ten splits the digits into the quotient's and the remainder's.
 proof fn digits_divide(digits: [u8], places: Int, cut: Int) {
   require places >= 0, cut == max(digits.size - places, 0)
   require every digit in digits { '0' <= digit <= '9' }
