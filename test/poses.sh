@@ -2,8 +2,7 @@
 # However and wherever a sound model lies, the built program, $PROGRAM, has to find the same shells
 # in it, and take about as long. It runs in an empty folder.
 set -eu
-
-shape() { awk -v shape="$1" -v n="$2" -f "$(dirname "$0")/shapes.awk"; }
+. "$(dirname "$0")/helpers.sh"
 
 # Saves the report, and prints the processor's milliseconds, which other work hardly changes.
 timed_audit() {
@@ -41,7 +40,7 @@ check_poses() {
     pose $lie < model.obj > posed.obj
     took=$(timed_audit posed.obj)
     limit=$((6 * cubes_took * $(triangles) / cubes_triangles))
-    test "$took" -le "$limit" || { echo "$1, posed $lie: $took ms is over $limit"; exit 1; }
+    test "$took" -le "$limit" || fail "$1, posed $lie: $took ms is over $limit"
     test -f shells || grep -E '^(shell|volume)' report > shells
     grep -E '^(shell|volume)' report | cmp - shells
   done
@@ -55,12 +54,6 @@ check_poses channels 8000 shuffled
 check_poses frames 6000 shuffled
 check_poses flasks 5000 shuffled
 
-# Moves a model by these amounts on the three axes.
-move() {
-  awk -v by="$1" 'BEGIN { split(by, d, " ") } $1 != "v" { print; next }
-    { printf "v %.4f %.4f %.4f\n", $2 + d[1], $3 + d[2], $4 + d[3] }'
-}
-
 # On the finest grid, these moves reach nearly to the ends of the coordinates' range.
 check_moves() {
   shape "$1" "$2" > model.obj
@@ -70,7 +63,7 @@ check_moves() {
   for by in '2000 0 0' '-9e9 9e9 -9e9'; do
     move "$by" < model.obj > moved.obj
     took=$(timed_audit --grid 0.000000001 moved.obj)
-    test "$took" -le "$limit" || { echo "$1, moved by $by: $took ms is over $limit"; exit 1; }
+    test "$took" -le "$limit" || fail "$1, moved by $by: $took ms is over $limit"
     grep -E '^(shell|volume)' report | cmp - shells
   done
 }
