@@ -128,6 +128,34 @@ function cubes(n,  i, x, y) {
   for (i = 0; i < n; i++) { x = 2 * int(i / 100); y = 2 * (i % 100); box(x, x + 1, y, y + 1, 0, 1) }
 }
 
+# A bar with a row of n cavities.
+function bar(n,  i) {
+  box(0, 2 * n + 2, 0, 4, 0, 4)
+  for (i = 0; i < n; i++) box(2 * i + 1, 2 * i + 2, 1, 3, 1, 3)
+}
+
+# A small box that rests on the far end of that bar.
+function bar_tip(n) { box(2 * n + 2, 2 * n + 3, 1, 2, 2, 3) }
+
+function tenth(x) { return sprintf("%.17g", x / 10) }
+
+# The bar as a design program might export it: a tenth of the size, and a little off.
+function exported_bar(n,  i) {
+  box("6.123234e-17", (2 * n + 2) / 10, 0, 0.4, 0, 0.4)
+  for (i = 0; i < n; i++) box(tenth(2 * i + 1), tenth(2 * i + 2), 0.1, "0.29999998", 0.1, 0.3)
+}
+
+# n by n upright pins, each with a different height.
+function pins(n,  i, x, y) {
+  for (i = 0; i < n * n; i++) {
+    x = 2 * (i % n); y = 2 * int(i / n)
+    box(x, x + 1, y, y + 1, 0, 100 * (1 + (i * 7919) % (n * n)))
+  }
+}
+
+# n cubes, each inside the next.
+function nested_cubes(n,  i) { for (i = 1; i <= n; i++) box(-i, i, -i, i, -i, i) }
+
 BEGIN {
   if (shape == "rod") rod(n)
   else if (shape == "bent_rod") bent_rod(n)
@@ -138,5 +166,10 @@ BEGIN {
   else if (shape == "flasks") flasks(n)
   else if (shape == "cylinder") cylinder(n)
   else if (shape == "cubes") cubes(n)
+  else if (shape == "bar") bar(n)
+  else if (shape == "bar_tip") bar_tip(n)
+  else if (shape == "exported_bar") exported_bar(n)
+  else if (shape == "pins") pins(n)
+  else if (shape == "nested_cubes") nested_cubes(n)
   else exit 1
 }
