@@ -210,15 +210,6 @@ proof fn plan_reverses_volume(
   )
 }
 
-proof fn shell_only_flips(turned: [Triangle], triangles: [Triangle], shell_of: [Int], shell: Int) {
-  require only_flips(turned, triangles), shell_of.size == triangles.size
-
-  claim only_flips(
-    shell_triangles(turned, shell_of, shell),
-    shell_triangles(triangles, shell_of, shell),
-  )
-}
-
 // A shell is reversed if it's a body that's inside out, or a cavity that isn't.
 proof fn plan_faces_shells_out(
   triangles: [Triangle],
@@ -249,7 +240,5 @@ proof fn plan_faces_shells_out(
   agreed = turned_by(triangles, plan.is_reversed)
   prove every i in 0..summaries.size {
     only_flips(shell_triangles(turned, plan.shell_of, i), shell_triangles(agreed, plan.shell_of, i))
-  } by {
-    shell_only_flips(turned, agreed, plan.shell_of, i)
   }
 }
