@@ -26,7 +26,7 @@ pub spec fn has_bad_split(face: Outline) -> Bool {
 }
 
 // The face, started at a corner of the diagonal that it's split along.
-spec fn started_at_split(face: Outline) -> Outline {
+pub spec fn started_at_split(face: Outline) -> Outline {
   other = face.started_at_b()
   if has_bad_split(face) and not has_bad_split(other) { other } else { face }
 }

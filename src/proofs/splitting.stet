@@ -1,7 +1,7 @@
 // A flat face that doesn't cross or touch itself has a split that isn't bad, and that covers it.
 part of splitting
 
-proof fn split_covers_flat_face(face: Outline) {
+pub proof fn split_covers_flat_face(face: Outline) {
   spec cut = started_at_split(face)
   claim if face.is_flat_and_simple() {
     face.is_covered_by(
