@@ -202,7 +202,7 @@ fn measure_shells(
     invariant enclosures.size == done and are_measured(enclosures, is_inside_out, triangles, plan)
 
     faces = agreeing(triangles, shell, plan, proof_only(done))
-    six_volume = mass.measure(faces).six_volume
+    six_volume = mass.measure_six_volume(faces)
     is_inside_out.push(six_volume.sign() < 0)
     enclosures.push(Enclosure { triangles: faces, six_volume: six_volume.abs() })
   }

@@ -39,6 +39,18 @@ pub fn measure(triangles: [Triangle]) -> Mass {
   total
 }
 
+// The volume alone is quicker to find than the whole mass.
+pub fn measure_six_volume(triangles: [Triangle]) -> Integer {
+  claim result.value() == six_volume_of(triangles)
+
+  var total = Integer.from_int(0)
+  for t in triangles {
+    total = total.add(t.a.widened().dot(t.b.widened().cross(t.c.widened())))
+  }
+
+  total
+}
+
 // A tetrahedron's center of mass is the mean of its four corners.
 fn mass_of_cone(t: Triangle) -> Mass {
   claim result.six_volume.value() == cone(t)

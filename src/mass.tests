@@ -11,6 +11,7 @@ test "a box weighs its width times its depth times its height, and balances in t
   twice_middle = wide.vector(low.x + high.x, low.y + high.y, low.z + high.z)
   expect measure(shapes.box(low, high))
     == Mass { six_volume: volume.mul_int(6), moment: twice_middle.scaled(volume.mul_int(12)) }
+  expect measure_six_volume(shapes.box(low, high)) == volume.mul_int(6)
 }
 
 test "a tetrahedron has a negative volume if it faces inward" {
